@@ -1,0 +1,22 @@
+# Notes
+
+## Open questions about the spec
+- **May one contact earn from several orders?** We assume not. A repeat buyer's path starts after
+  their previous order, even if that order was returned.
+- **Who earns an order that no contact led to?** We give it to a row named `(no contact)`, so that
+  the shares still add up.
+- **What are the time limits, and how fast does weight fade?** The spec gives no numbers. They are
+  settings, and default to a limit of 30 days and a half-life of 7 days.
+
+## Rules that must always hold
+1. Under every method, an order's shares add up to its value, to the cent.
+2. A contact after the purchase, or beyond its channel's time limit, earns nothing.
+3. A payment page never earns credit for sending the buyer back to the shop.
+4. A return takes back exactly its amount, only from the channels that received the order's credit,
+   and never more from one than it received.
+5. A contact that came before one purchase earns nothing from the buyer's later ones.
+6. The report never shows more or less revenue than the shop earned.
+7. The order of the rows and files never changes the answer.
+
+## Other rules
+- A contact at the very instant of the order counts, and so does one exactly at its time limit.
