@@ -1,0 +1,6 @@
+// A contact is one time that advertising reached a customer.
+
+// At the same instant, contacts are taken in this order, since an ad is seen before it's clicked.
+pub type Kind = view | email | click
+
+pub data Contact { at: Moment, kind: Kind, channel: Text }

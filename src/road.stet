@@ -1,0 +1,23 @@
+// Decides which of a customer's contacts are on the path to an order.
+import ./contacts { Contact }
+import ./policy { Policy }
+
+// When a customer bought, and when they had last bought before that.
+pub data Purchase { at: Moment, previous: Moment? = none }
+
+pub type Verdict = counts | after_order | before_previous_order | expired
+
+pub fn judge(contact: Contact, purchase: Purchase, policy: Policy) -> Verdict {
+  if contact.at > purchase.at { return :after_order }
+  if purchase.previous is some(previous) and contact.at <= previous {
+    return :before_previous_order
+  }
+
+  if purchase.at - contact.at > policy.limit_for(contact) { return :expired }
+  :counts
+}
+
+// Returns the contacts that earn a part of this purchase, in the order in which they were given.
+pub fn path_to(purchase: Purchase, contacts: [Contact], policy: Policy) -> List<Contact> {
+  contacts.filter(contact => judge(contact, purchase, policy) == :counts)
+}
