@@ -20,3 +20,5 @@
 
 ## Other rules
 - A contact at the very instant of the order counts, and so does one exactly at its time limit.
+- A contact comes from a payment page if its referrer, or its channel's name, is a payment host or a
+  subdomain of one.

@@ -3,4 +3,9 @@
 // At the same instant, contacts are taken in this order, since an ad is seen before it's clicked.
 pub type Kind = view | email | click
 
-pub data Contact { at: Moment, kind: Kind, channel: Text }
+pub data Contact {
+  at: Moment,
+  kind: Kind,
+  channel: Text,
+  referrer: Text = "",  // The host that the customer came from, or empty if it isn't known.
+}

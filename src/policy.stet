@@ -1,14 +1,35 @@
 // The retailer's choices about which contacts may earn credit.
 import ./contacts { Contact }
+import ./hosts
 
 // How long before an order a channel's contacts still count. Views often get less time.
 pub data Limits { usual: Duration, view: Duration }
 
 pub const standard_limit = 30 * 24h
 
+// Only the payment hosts of large sites are listed, since the rest of such a site sends real
+// buyers.
+pub const known_payment_hosts: List<Text> = [
+  "adyen.com",
+  "affirm.com",
+  "afterpay.com",
+  "braintreegateway.com",
+  "cardinalcommerce.com",
+  "klarna.com",
+  "mollie.com",
+  "pay.amazon.com",
+  "pay.google.com",
+  "pay.shopify.com",
+  "payments.amazon.com",
+  "paypal.com",
+  "stripe.com",
+  "worldpay.com",
+]
+
 pub data Policy {
   channel_limits: Map<Text, Limits> = Map(),
   default_limits: Limits = Limits { usual: standard_limit, view: standard_limit },
+  payment_hosts: Set<Text> = Set.of(known_payment_hosts),
 }
 
 pub fn Policy.limits_of(self, channel: Str) -> Limits {
@@ -21,4 +42,10 @@ pub fn Policy.limit_for(self, contact: Contact) -> Duration {
     :view => limits.view
     :email | :click => limits.usual
   }
+}
+
+// Analytics tools often name a referral's channel after its host, so the channel is tried too.
+pub fn Policy.is_payment_referral(self, contact: Contact) -> Bool {
+  hosts.is_under(contact.referrer, @payment_hosts)
+    or hosts.is_under(contact.channel, @payment_hosts)
 }

@@ -5,9 +5,10 @@ import ./policy { Policy }
 // When a customer bought, and when they had last bought before that.
 pub data Purchase { at: Moment, previous: Moment? = none }
 
-pub type Verdict = counts | after_order | before_previous_order | expired
+pub type Verdict = counts | payment_page | after_order | before_previous_order | expired
 
 pub fn judge(contact: Contact, purchase: Purchase, policy: Policy) -> Verdict {
+  if policy.is_payment_referral(contact) { return :payment_page }
   if contact.at > purchase.at { return :after_order }
   if purchase.previous is some(previous) and contact.at <= previous {
     return :before_previous_order

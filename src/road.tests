@@ -28,3 +28,13 @@ test "a repeat buyer's path starts just after their previous order" {
   expect path_to(Purchase { at: day(2) }, contacts, Policy {}) == contacts[..2]
   expect path_to(Purchase { at: day(3), previous: day(2) }, contacts, Policy {}) == contacts[2..]
 }
+
+test "coming back from a payment page isn't a contact" {
+  from_search = Contact { ..click("search", day(1)), referrer: "www.google.com" }
+  from_payment = each(
+    Contact { ..click("referral", day(2)), referrer: "www.paypal.com" },
+    click("checkout.stripe.com", day(2)),
+  )
+
+  expect path_to(Purchase { at: day(2) }, [from_search, from_payment], Policy {}) == [from_search]
+}
