@@ -22,3 +22,5 @@
 - A contact at the very instant of the order counts, and so does one exactly at its time limit.
 - A contact comes from a payment page if its referrer, or its channel's name, is a payment host or a
   subdomain of one.
+- Shares are rounded down for each contact. The cents left over go to the contacts that lost most by
+  that, and to the earlier of two that lost the same.

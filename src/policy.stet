@@ -5,7 +5,11 @@ import ./hosts
 // How long before an order a channel's contacts still count. Views often get less time.
 pub data Limits { usual: Duration, view: Duration }
 
+// The time in which a contact loses half of its weight.
+pub type HalfLife = Duration where it > 0s
+
 pub const standard_limit = 30 * 24h
+pub const standard_half_life = 7 * 24h
 
 // Only the payment hosts of large sites are listed, since the rest of such a site sends real
 // buyers.
@@ -29,6 +33,7 @@ pub const known_payment_hosts: List<Text> = [
 pub data Policy {
   channel_limits: Map<Text, Limits> = Map(),
   default_limits: Limits = Limits { usual: standard_limit, view: standard_limit },
+  half_life: HalfLife = standard_half_life,
   payment_hosts: Set<Text> = Set.of(known_payment_hosts),
 }
 
