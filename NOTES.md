@@ -24,3 +24,5 @@
   subdomain of one.
 - Shares are rounded down for each contact. The cents left over go to the contacts that lost most by
   that, and to the earlier of two that lost the same.
+- Returns have no time limit. They're applied oldest first, each in proportion to what the order's
+  shares still hold.
