@@ -7,6 +7,7 @@
   the shares still add up.
 - **What are the time limits, and how fast does weight fade?** The spec gives no numbers. They are
   settings, and default to a limit of 30 days and a half-life of 7 days.
+- **Is there more than one currency?** We assume not, and add up the amounts as they're written.
 
 ## Rules that must always hold
 1. Under every method, an order's shares add up to its value, to the cent.
@@ -26,3 +27,5 @@
   that, and to the earlier of two that lost the same.
 - Returns have no time limit. They're applied oldest first, each in proportion to what the order's
   shares still hold.
+- Channels, types and column names ignore case, and `referer` is taken for `referrer`. Customer and
+  order ids have to match exactly, apart from spaces around them.

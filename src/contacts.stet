@@ -1,4 +1,5 @@
 // A contact is one time that advertising reached a customer.
+import unicode
 
 // At the same instant, contacts are taken in this order, since an ad is seen before it's clicked.
 pub type Kind = view | email | click
@@ -9,3 +10,6 @@ pub data Contact {
   channel: Text,
   referrer: Text = "",  // The host that the customer came from, or empty if it isn't known.
 }
+
+// Exports disagree on case, and "Search" mustn't escape the limit that was set for "search".
+pub fn channel_name(written: Str) -> Text { unicode.name_key(written) }

@@ -1,0 +1,56 @@
+import ./samples { click, day }
+
+const header = "time,type,customer,channel,referrer,order,amount\n"
+
+fn read_all(text: Str) -> List<Event> {
+  var found = List<Event>()
+  read_each("in.csv", text, (event, _) => found.push(event))
+  found
+}
+
+fn problem_in(text: Str) -> Text {
+  _ = read_all(text) catch bad { return "{bad.place}: {bad.problem}" }
+  "no problem"
+}
+
+test "contacts, orders and returns are read" {
+  text = """
+    {header}1970-01-02T01:00:00+01:00, Click ,Ann,Paid Search,"https://Google.com/?q=a,b",,
+    1970-01-03T00:00:00Z,order,Ann,,,A-1,19.9
+    1970-01-04T00:00:00Z,return,,,,A-1,5
+    """
+
+  expect read_all(text) == [
+    :contacted("Ann", Contact { ..click("paid search", day(1)), referrer: "google.com" }),
+    :ordered("Ann", Order { id: "A-1", at: day(2), amount: 19.90 }),
+    :returned("A-1", Return { at: day(3), amount: 5 }),
+  ]
+}
+
+test "columns are found by name, in a file as a spreadsheet saves it" {
+  text =
+    "\u{feff}Channel,Note,Type,Referer,Customer,Time\r\na,hi,click,b,Ann,1970-01-02T00:00:00Z\r\n"
+  expect read_all(text) == [:contacted("Ann", Contact { ..click("a", day(1)), referrer: "b" })]
+}
+
+test "a row that can't be understood is refused, with its line" {
+  (row, problem) = each(
+    ("2026-03-01T09:30:00Z,visit,Ann,a,,,", `the type "visit" isn't view, click, email, order or`),
+    ("2026-03-01T09:30:00,click,Ann,a,,,", `"2026-03-01T09:30:00" isn't a time with a zone`),
+    ("2026-02-30T09:30:00Z,click,Ann,a,,,", `"2026-02-30T09:30:00Z" isn't a time with a zone`),
+    ("2026-03-01T09:30:00Z,click,,a,,,", "this row has no customer"),
+    ("2026-03-01T09:30:00Z,view,Ann, ,,,", "this row has no channel"),
+    ("2026-03-01T09:30:00Z,order,Ann,,,,5", "this row has no order"),
+    ("2026-03-01T09:30:00Z,return,,,,A,", "this row has no amount"),
+    ("2026-03-01T09:30:00Z,order,Ann,,,A,5.001", `"5.001" isn't an amount in whole cents`),
+    ("2026-03-01T09:30:00Z,return,,,,A,-5", "the amount -5 is negative"),
+    ("2026-03-01T09:30:00Z,\"order", "a quote isn't closed"),
+  )
+
+  expect problem_in("{header}{row}\n").starts_with("in.csv:2: {problem}")
+}
+
+test "a file with no header is refused" {
+  expect problem_in(each("", "2026-03-01T09:30:00Z,click,Ann,a\n"))
+    == "in.csv:1: the first row has to name the columns, including time and type"
+}
