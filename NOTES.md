@@ -8,6 +8,8 @@
 - **What are the time limits, and how fast does weight fade?** The spec gives no numbers. They are
   settings, and default to a limit of 30 days and a half-life of 7 days.
 - **Is there more than one currency?** We assume not, and add up the amounts as they're written.
+- **Are two returns with the same order, time and amount one return or two?** Either guess could
+  misstate revenue, so we refuse the input and name both rows.
 
 ## Rules that must always hold
 1. Under every method, an order's shares add up to its value, to the cent.
@@ -29,3 +31,11 @@
   shares still hold.
 - Channels, types and column names ignore case, and `referer` is taken for `referrer`. Customer and
   order ids have to match exactly, apart from spaces around them.
+- Contacts at the same instant go view, email, click, and then by channel name.
+- One customer's orders at the same instant are one purchase, and share a path.
+- A contact or an order that's repeated exactly counts once. One order id with two different times,
+  customers or amounts is refused.
+- A return is refused if it's earlier than its order, or more than is left of it. Its customer
+  column is ignored, since gifts are returned too.
+- A return of an order that isn't in the input takes nothing back, and is reported.
+- All the amounts in the input have to add up to at most 92,233,720,368,547,758.07.

@@ -1,0 +1,57 @@
+import ./samples { day }
+
+// Each argument is the rows of one file.
+fn history_of(files: [Str]) -> History {
+  var collector = Collector()
+  for index, rows in files {
+    collector.add_file("{index + 1}.csv", "type,time,customer,order,amount,channel\n{rows}")
+  }
+
+  collector.finish()
+}
+
+fn problem_in(files: [Str]) -> Text {
+  _ = history_of(files) catch bad { return "{bad.place}: {bad.problem}" }
+  "no problem"
+}
+
+const order_a = "order,{day(5)},ann,A,10,\n"
+
+test "returns find their order in any file, and are put oldest first" {
+  history = history_of(["return,{day(9)},,A,3,\nreturn,{day(5)},,A,7,", order_a])
+  expect history.customers["ann"].orders[0].returns
+    == [Return { at: day(5), amount: 7 }, Return { at: day(9), amount: 3 }]
+}
+
+test "a return of an unknown order is set aside" {
+  history = history_of([order_a, "return,{day(9)},ann,B,3,"])
+  expect history.customers["ann"].orders[0].returns == []
+  expect history.stray_returns.map(row => "{row.place}") == ["2.csv:2"]
+}
+
+test "a sale or a contact that's in two exports counts once" {
+  rows = "{order_a}click,{day(1)},ann,,,search"
+  history = history_of([rows, rows])
+  expect history.customers["ann"].orders.size == 1 and history.customers["ann"].contacts.size == 1
+  expect history.repeated_rows == 2
+}
+
+test "one order id can't mean two sales" {
+  other = each("order,{day(6)},ann,A,10,", "order,{day(5)},bo,A,10,", "order,{day(5)},ann,A,11,")
+  expect problem_in([order_a, other])
+    == "2.csv:2: order A has another time, customer or amount at 1.csv:2"
+}
+
+test "a return that can't be right is refused" {
+  expect problem_in([order_a, "return,{day(4)},,A,1,"])
+    == "2.csv:2: this return is earlier than order A, at 1.csv:2"
+  expect problem_in([order_a, "return,{day(7)},,A,4.01,\nreturn,{day(6)},,A,6,"])
+    == "2.csv:2: 4.01 is returned, but only 4.00 is left of order A"
+  expect problem_in([order_a, "return,{day(7)},,A,1,", "return,{day(7)},,A,1,"])
+    == "3.csv:2: this repeats the return at 2.csv:2. Remove one, or add them up in one row"
+}
+
+test "amounts that would overflow a total are refused" {
+  expect problem_in([order_a, "order,{day(5)},bo,B,92233720368547758.07,"])
+    == "2.csv:2: the amounts are too large to add up"
+}
