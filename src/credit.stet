@@ -12,6 +12,12 @@ pub data Share {
   kept: ByMethod,  // What's left after returns.
 }
 
+pub const no_contact = "(no contact)"
+
+pub fn Share.channel(self) -> Str {
+  if @contact is some(contact) { contact.channel } else { no_contact }
+}
+
 // Returns the shares of an order, in the order of its path. `previous` is when the buyer had last
 // bought, and `contacts` are theirs, oldest first.
 pub fn share_out(

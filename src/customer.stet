@@ -3,7 +3,7 @@ import ./contacts { Contact }
 import ./credit { Share }
 import ./orders { Order }
 import ./policy { Policy }
-import ./road { Purchase }
+import ./road { Purchase, Verdict }
 
 pub type Customer { pub readonly contacts: List<Contact>, pub readonly orders: List<Order> }
 
@@ -25,6 +25,13 @@ pub fn Customer.purchase_at(self, at: Moment) -> Purchase {
 pub fn Customer.shares_of(self, order: Order, policy: Policy) -> List<Share> {
   purchase = @purchase_at(order.at)
   credit.share_out(order, purchase.previous, @contacts_leading_to(purchase), policy)
+}
+
+// Judges a contact by the next purchase, which is the only one that it could earn from.
+pub fn Customer.verdict_on(self, contact: Contact, policy: Policy) -> Verdict {
+  next = @orders.get(@orders.partition_point(order => order.at < contact.at))
+    else return if policy.is_payment_referral(contact) { :payment_page } else { :after_order }
+  road.judge(contact, @purchase_at(next.at), policy)
 }
 
 // Skips the contacts of other purchases, so that a frequent buyer doesn't take quadratic time.

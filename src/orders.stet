@@ -13,3 +13,5 @@ pub data Order {
 }
 
 pub fn Order.returned(self) -> Money { @returns.sum(returned => Money(returned.amount)) }
+
+pub fn Order.net(self) -> Money { Money(@amount) - @returned() }
