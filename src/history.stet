@@ -1,6 +1,7 @@
 // Gathers the events from all the files by customer, and matches each return to its order.
 import ./contacts { Contact }
 import ./customer { Customer }
+import ./display
 import ./events { BadInput, Place }
 import ./orders { Money, Order, Return }
 
@@ -12,6 +13,24 @@ pub data History {
 }
 
 pub data ReturnRow { order_id: Text, refund: Return, place: Place }
+
+// Says which rows were left out.
+pub fn History.warnings(self) -> List<Text> {
+  var warnings = List<Text>()
+  if @repeated_rows > 0 {
+    rows = @repeated_rows.with_noun("row", "rows")
+    warnings.push("left out {rows} that repeated a contact or an order")
+  }
+
+  if @stray_returns.first() is some(first) {
+    returns = @stray_returns.size.with_noun("return", "returns")
+    worth = display.money(@stray_returns.sum(row => Money(row.refund.amount)))
+    example = "The first is of order {first.order_id}, at {first.place}"
+    warnings.push("left out {returns}, worth {worth}, with no order in the input. {example}")
+  }
+
+  warnings
+}
 
 data OrderRow { customer: Text, order: Order, place: Place, returned: Money = 0 }
 

@@ -24,6 +24,10 @@ pub fn ByMethod.plus(self, other: ByMethod) -> ByMethod {
   ByMethod { first: @first + other.first, last: @last + other.last, fading: @fading + other.fading }
 }
 
+pub fn ByMethod.minus(self, other: ByMethod) -> ByMethod {
+  ByMethod { first: @first - other.first, last: @last - other.last, fading: @fading - other.fading }
+}
+
 // Weights are whole numbers, so that money can be split by them exactly. This one keeps all of a
 // float's precision.
 const full_weight = 1 << 52

@@ -1,0 +1,82 @@
+// Lays out the report.
+import unicode
+import ./credit
+import ./display { money }
+import ./methods { ByMethod }
+import ./policy { Policy }
+import ./road { Verdict }
+import ./summary { Summary }
+import ./totals { Credit, Totals }
+
+pub fn render(summary: Summary, policy: Policy) -> Text {
+  var sections: List<Text> = [revenue(summary.totals), contact_counts(summary)]
+  if summary.totals.order_count > 0 { sections.push(net_credit(summary, policy)) }
+  if summary.totals.returned > 0 { sections.push(taken_back(summary.totals)) }
+  sections.join("\n")
+}
+
+fn revenue(totals: Totals) -> Text {
+  rows: List<List<Text>> = [
+    [totals.order_count.with_noun("order", "orders"), money(totals.ordered)],
+    ["Returned", money(totals.returned)],
+    ["Net revenue", money(totals.net())],
+  ]
+
+  unicode.format_table(rows, [:left, :right])
+}
+
+fn contact_counts(summary: Summary) -> Text {
+  labels: List<(Verdict, Text)> = [
+    (:counts, "Contacts on a path to an order"),
+    (:payment_page, "False referrals from payment pages"),
+    (:expired, "Beyond their time limit"),
+    (:after_order, "With no order after them"),
+  ]
+
+  var rows = List<List<Text>>()
+  for (verdict, label) in labels {
+    rows.push([label, (summary.verdicts.get(verdict) else 0).with_commas()])
+  }
+
+  unicode.format_table(rows, [:left, :right])
+}
+
+fn net_credit(summary: Summary, policy: Policy) -> Text {
+  var rows: List<List<Text>> = [["Channel", "Time limit", "Would claim"] + display.method_titles()]
+  var all_claimed: i128 = 0, all_kept = ByMethod {}
+  for (channel, total) in ranked(summary.totals) {
+    claimed = summary.claimed.get(channel) else 0
+    rows.push([channel, limits(channel, policy), money(claimed)] + display.method_cells(total.kept))
+    all_claimed += claimed.units
+    all_kept = all_kept.plus(total.kept)
+  }
+
+  rows.push(["Total", "", display.large_money(all_claimed)] + display.method_cells(all_kept))
+  lines = unicode.format_table(rows, [:left, :left, :right, :right, :right, :right])
+  "Credit after returns (weight halves every {display.span(policy.half_life)})\n{lines}"
+}
+
+fn limits(channel: Str, policy: Policy) -> Text {
+  if channel == credit.no_contact { return "" }
+  set = policy.limits_of(channel)
+  usual = display.span(set.usual)
+  if set.view == set.usual { usual } else { "{usual}, views {display.span(set.view)}" }
+}
+
+fn taken_back(totals: Totals) -> Text {
+  var rows: List<List<Text>> = [["Channel"] + display.method_titles()]
+  for (channel, total) in ranked(totals) {
+    if total.kept != total.earned {
+      rows.push([channel] + display.method_cells(total.earned.minus(total.kept)))
+    }
+  }
+
+  "Taken back by returns\n{unicode.format_table(rows, [:left, :right, :right, :right])}"
+}
+
+// Returns the channels with the most fading-weight credit first.
+fn ranked(totals: Totals) -> List<(Text, Credit)> {
+  var channels = totals.channels.map((channel, total) => (channel, total))
+  channels.sort_by(((channel, total)) => (-total.kept.fading, channel[..]))
+  channels
+}
