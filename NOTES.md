@@ -39,3 +39,5 @@
   column is ignored, since gifts are returned too.
 - A return of an order that isn't in the input takes nothing back, and is reported.
 - All the amounts in the input have to add up to at most 92,233,720,368,547,758.07.
+- A channel with no `view_limit` of its own gives views the shorter of its limit and the file's
+  `view_limit`.

@@ -6,10 +6,14 @@ import ./events { BadInput }
 import ./history { Collector, History }
 import ./policy { Policy }
 import ./report
+import ./rules_file { BadRules }
 import ./summary
 
 // Rebuilds the advertising contacts that led to each order, and shares out its revenue.
-data Options { command: Command }
+data Options {
+  rules: cli.File?,  // a JSON file of time limits, payment hosts and the half-life
+  command: Command,
+}
 
 type Command =
   | report(files: Files)  // show each channel's credit under each method
@@ -23,6 +27,7 @@ fn main() -> u8 {
   output = run(options) catch e {
     return match e {
       BadInput(bad) => report_error(1, "{bad.place}: {bad.problem}")
+      BadRules(bad) => report_error(2, "in the rules: {bad.problem}")
       io.Error(unreadable) => report_error(2, "{unreadable}")
     }
   }
@@ -36,7 +41,12 @@ fn main() -> u8 {
 
 // Returns all of the output, so that a run that fails prints no figures.
 fn run(options: Options) -> Text {
-  policy = Policy {}
+  policy = if options.rules is some(file) {
+    rules_file.parse(io.read(file.path()))
+  } else {
+    Policy {}
+  }
+
   match options.command {
     :report(files) => report.render(summary.summarize(load_history(files), policy), policy)
   }

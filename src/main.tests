@@ -3,18 +3,23 @@ import server/scenarios { CommandResult, run_command, start_command, write_file 
 
 const example_contacts: Str = embed "../example/contacts.csv"
 const example_orders: Str = embed "../example/orders.csv"
+const example_rules: Str = embed "../example/rules.json"
 const expected_report: Str = embed "../test/report.txt"
 
 fn with_example(scene: fn()) {
-  files = [("contacts.csv", example_contacts), ("orders.csv", example_orders)]
+  files = [
+    ("contacts.csv", example_contacts),
+    ("orders.csv", example_orders),
+    ("rules.json", example_rules),
+  ]
   scenarios.run(main, autostart: false, files: files.map(x => (x.0, x.1.bytes)), scene)
 }
 
 test "the example's report, with its files in either order" with scenarios {
   with_example(() => {
-    expect run_command("report contacts.csv orders.csv")
+    expect run_command("report --rules rules.json contacts.csv orders.csv")
       == CommandResult { stdout: expected_report }
-    expect run_command("report orders.csv contacts.csv")
+    expect run_command("report --rules rules.json orders.csv contacts.csv")
       == CommandResult { stdout: expected_report }
   })
 }
@@ -35,7 +40,7 @@ test "repeats and stray returns change no figure, and are warned of" with scenar
 
       """
 
-    expect run_command("report contacts.csv orders.csv contacts.csv old.csv")
+    expect run_command("report --rules rules.json contacts.csv orders.csv contacts.csv old.csv")
       == CommandResult { stdout: expected_report, stderr: warnings }
   })
 }
@@ -47,6 +52,12 @@ test "each failure has its exit code, and prints no figures" with scenarios {
       == CommandResult { exit_code: 1, stderr: "road: bad.csv:2: this row has no order\n" }
     expect run_command("report x")
       == CommandResult { exit_code: 2, stderr: "road: \"x\": no such file or folder\n" }
+    write_file("bad.json", `{"half_life": "0s"}`)
+    expect run_command("report --rules bad.json orders.csv") == CommandResult {
+      exit_code: 2,
+      stderr: "road: in the rules: half_life has to be more than zero\n",
+    }
+
     expect run_command("report").exit_code == 2
   })
 }

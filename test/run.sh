@@ -20,7 +20,7 @@ expect_text() {
   grep -qF -- "$2" "$1" || { echo "expected '$2' in $1, but got: $(cat "$1")"; exit 1; }
 }
 
-expect_exit 0 "$PROGRAM" report "$example/contacts.csv" "$example/orders.csv"
+expect_exit 0 "$PROGRAM" report --rules "$example/rules.json" "$example"/*.csv
 diff "$tests/report.txt" out
 
 expect_exit 2 "$PROGRAM" report missing
