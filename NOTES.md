@@ -41,3 +41,5 @@
 - All the amounts in the input have to add up to at most 92,233,720,368,547,758.07.
 - A channel with no `view_limit` of its own gives views the shorter of its limit and the file's
   `view_limit`.
+- Disputed paths with the same amount are listed by their channels' names. A path with nothing in
+  dispute isn't listed.

@@ -16,11 +16,16 @@ data Options {
 }
 
 type Command =
-  | report(files: Files)  // show each channel's credit under each method
+  | report(files: Files, Report)  // show each channel's credit, and the most disputed paths
+
+data Report {
+  paths: Size = 5,  // how many disputed paths to list
+}
 
 type Files = List<cli.File> where it.size > 0
 
 Options is cli.Cli { command as "COMMAND" }
+Report is cli.Cli { paths as "--paths N" }
 
 fn main() -> u8 {
   options = cli.read<Options>("road") catch e { return cli.report(e) }
@@ -48,7 +53,8 @@ fn run(options: Options) -> Text {
   }
 
   match options.command {
-    :report(files) => report.render(summary.summarize(load_history(files), policy), policy)
+    :report(files, wanted) =>
+      report.render(summary.summarize(load_history(files), policy), policy, wanted.paths)
   }
 }
 

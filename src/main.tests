@@ -24,6 +24,13 @@ test "the example's report, with its files in either order" with scenarios {
   })
 }
 
+test "--paths limits the list of disputed paths" with scenarios {
+  with_example(() => {
+    shown = run_command("report --rules rules.json --paths 1 contacts.csv orders.csv").stdout
+    expect shown == expected_report.cut_text("\n2. ").0
+  })
+}
+
 test "a file with no events has a report of zeros" with scenarios {
   with_example(() => {
     write_file("empty.csv", "time,type\n")
@@ -78,7 +85,7 @@ test "damaged input gives a report or is refused" (position: u16, new_byte: u8?)
     var collector = Collector()
     collector.add_file("contacts.csv", example_contacts)
     collector.add_file("orders.csv", input.utf8_lossy())
-    expect report.render(summary.summarize(collector.finish(), Policy {}), Policy {}) != ""
+    expect report.render(summary.summarize(collector.finish(), Policy {}), Policy {}, 5) != ""
   } catch BadInput(bad) {
     expect bad.place.file == "orders.csv"
   }

@@ -1,17 +1,25 @@
 // Lays out the report.
+import printf
 import unicode
 import ./credit
 import ./display { money }
+import ./disputes { Dispute, Route }
 import ./methods { ByMethod }
 import ./policy { Policy }
 import ./road { Verdict }
 import ./summary { Summary }
 import ./totals { Credit, Totals }
 
-pub fn render(summary: Summary, policy: Policy) -> Text {
+// `path_count` is the most disputed paths to list.
+pub fn render(summary: Summary, policy: Policy, path_count: Size) -> Text {
   var sections: List<Text> = [revenue(summary.totals), contact_counts(summary)]
   if summary.totals.order_count > 0 { sections.push(net_credit(summary, policy)) }
   if summary.totals.returned > 0 { sections.push(taken_back(summary.totals)) }
+  for index, dispute in summary.routes.most_disputed(path_count) {
+    if index == 0 { sections.push("Paths on which the methods disagree most\n") }
+    sections.push(disputed_path(index + 1, dispute))
+  }
+
   sections.join("\n")
 }
 
@@ -73,6 +81,39 @@ fn taken_back(totals: Totals) -> Text {
 
   "Taken back by returns\n{unicode.format_table(rows, [:left, :right, :right, :right])}"
 }
+
+fn disputed_path(rank: Int, dispute: Dispute) -> Text {
+  totals = dispute.traffic.totals
+  largest = dispute.traffic.largest_id
+  source = if totals.order_count == 1 {
+    "order {largest}"
+  } else {
+    "{totals.order_count.with_commas()} orders, of which the largest is {largest}"
+  }
+
+  var rows: List<List<Text>> = [["Channel"] + display.method_titles()]
+  for channel in Set.of(dispute.route) {
+    rows.push([channel] + display.method_cells(totals.channels[channel].kept))
+  }
+
+  heading = "{rank}. {route_text(dispute.route)}"
+  size = "{money(dispute.disputed)} in dispute, out of {money(totals.net())} from {source}"
+  lines = unicode.format_table(rows, [:left, :right, :right, :right])
+  "{printf.replace_control_chars(heading)}\n{printf.replace_control_chars(size)}\n{lines}"
+}
+
+const steps_at_each_end = 4
+
+// Leaves out the middle of a long route.
+fn route_text(route: Route) -> Text {
+  hidden = route.size - 2 * steps_at_each_end
+  if hidden < 2 { return route.join(" > ") }
+  start = route.first_items(steps_at_each_end).join(" > ")
+  "{start} > ({hidden.with_commas()} more) > {route.last_items(steps_at_each_end).join(" > ")}"
+}
+
+expect route_text("a b c d e f g h i j".words().map(word => Text(word)))
+  == "a > b > c > d > (2 more) > g > h > i > j"
 
 // Returns the channels with the most fading-weight credit first.
 fn ranked(totals: Totals) -> List<(Text, Credit)> {

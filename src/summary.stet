@@ -1,6 +1,7 @@
 // Works out the figures in the report.
 import ./credit { Share }
 import ./customer { Customer }
+import ./disputes { Routes }
 import ./history { History }
 import ./orders { Money, Order }
 import ./policy { Policy }
@@ -9,6 +10,7 @@ import ./totals { Totals }
 
 pub data Summary {
   totals: Totals = Totals(),
+  routes: Routes = Routes(),
   // What each channel would report by itself: the whole net value of every order that it touched.
   claimed: Map<Text, Money> = Map(),
   verdicts: Map<Verdict, Int> = Map(),  // How many contacts got each.
@@ -26,6 +28,7 @@ pub fn summarize(history: History, policy: Policy) -> Summary {
 
 fn Summary.add_order(edit self, order: Order, shares: [Share]) {
   @totals.add(order, shares)
+  @routes.add(order, shares)
   net = order.net()
   for channel in Set.of(shares.filter_map(share => share.contact?.channel)) {
     @claimed.get_or_insert(channel, 0) += net

@@ -21,3 +21,18 @@ Channel     First contact  Last contact  Fading weight
 search               0.00         35.00          20.00
 newsletter           0.00          0.00          10.00
 social              35.00          0.00           5.00
+
+Paths on which the methods disagree most
+
+1. social > newsletter > search
+105.00 in dispute, out of 105.00 from order 1003
+Channel     First contact  Last contact  Fading weight
+social             105.00          0.00          15.00
+newsletter           0.00          0.00          30.00
+search               0.00        105.00          60.00
+
+2. search > display
+60.00 in dispute, out of 60.00 from order 1002
+Channel  First contact  Last contact  Fading weight
+search           60.00          0.00          20.00
+display           0.00         60.00          40.00
