@@ -3,6 +3,7 @@ import cli
 import io
 import system
 import ./events { BadInput }
+import ./explain { NoSuchOrder }
 import ./history { Collector, History }
 import ./policy { Policy }
 import ./report
@@ -16,7 +17,8 @@ data Options {
 }
 
 type Command =
-  | report(files: Files, Report)  // show each channel's credit, and the most disputed paths
+  | report(files: Files, Report)   // show each channel's credit, and the most disputed paths
+  | order(id: Text, files: Files)  // show one order's path, and what each contact earned
 
 data Report {
   paths: Size = 5,  // how many disputed paths to list
@@ -32,6 +34,7 @@ fn main() -> u8 {
   output = run(options) catch e {
     return match e {
       BadInput(bad) => report_error(1, "{bad.place}: {bad.problem}")
+      NoSuchOrder(missing) => report_error(1, "there's no order {missing.id} in the input")
       BadRules(bad) => report_error(2, "in the rules: {bad.problem}")
       io.Error(unreadable) => report_error(2, "{unreadable}")
     }
@@ -55,6 +58,7 @@ fn run(options: Options) -> Text {
   match options.command {
     :report(files, wanted) =>
       report.render(summary.summarize(load_history(files), policy), policy, wanted.paths)
+    :order(id, files) => explain.render(load_history(files), id, policy)
   }
 }
 

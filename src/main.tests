@@ -5,6 +5,7 @@ const example_contacts: Str = embed "../example/contacts.csv"
 const example_orders: Str = embed "../example/orders.csv"
 const example_rules: Str = embed "../example/rules.json"
 const expected_report: Str = embed "../test/report.txt"
+const expected_order: Str = embed "../test/order.txt"
 
 fn with_example(scene: fn()) {
   files = [
@@ -28,6 +29,20 @@ test "--paths limits the list of disputed paths" with scenarios {
   with_example(() => {
     shown = run_command("report --rules rules.json --paths 1 contacts.csv orders.csv").stdout
     expect shown == expected_report.cut_text("\n2. ").0
+  })
+}
+
+test "an order is explained, contact by contact" with scenarios {
+  with_example(() => {
+    expect run_command("order 1003 --rules rules.json contacts.csv orders.csv")
+      == CommandResult { stdout: expected_order }
+    expect run_command("order 1004 contacts.csv orders.csv").stdout
+        .count("before the previous order")
+      == 4
+    expect run_command("order 1001 orders.csv").stdout
+      .ends_with("(no contact)          19.99         19.99          19.99\n")
+    expect run_command("order 9 orders.csv")
+      == CommandResult { exit_code: 1, stderr: "road: there's no order 9 in the input\n" }
   })
 }
 
