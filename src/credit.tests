@@ -24,6 +24,11 @@ test "the methods favor the first contact, the last, and the recent ones" {
   expect earnings(shares, :fading) == "10.00 20.00 40.00"
 }
 
+test "weight fades smoothly between half-lives" {
+  contacts = [click("a", day(9)), click("b", day(12) + 12h)]  // The weights are 1 and √2.
+  expect earnings(share_out(order_of(1000), none, contacts, Policy {}), :fading) == "414.21 585.79"
+}
+
 test "a cent that's left over goes to the earliest of equal contacts" {
   contacts = [click("a", day(9)), click("b", day(9)), click("c", day(9))]
   expect earnings(share_out(order_of(1), none, contacts, Policy {}), :fading) == "0.34 0.33 0.33"
