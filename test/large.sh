@@ -1,0 +1,42 @@
+#!/bin/sh
+# Runs a million contacts through the built program, with the shapes that could take quadratic time.
+set -eu
+
+awk '
+function stamp(second) {
+  return sprintf("2026-03-%02dT%02d:%02d:%02dZ",
+    1 + int(second / 86400), int(second / 3600) % 24, int(second / 60) % 60, second % 60)
+}
+function click(customer, second) {
+  printf "%s,click,%s,channel %d,,\n", stamp(second), customer, int(rand() * 12)
+}
+function order(customer, id, second) { printf "%s,order,%s,,%s,19.99\n", stamp(second), customer, id }
+function refund(id, second, amount) { printf "%s,return,,,%s,%s\n", stamp(second), id, amount }
+BEGIN {
+  print "time,type,customer,channel,order,amount"
+  month = 28 * 86400
+
+  # Many ordinary buyers, of whom a tenth return something.
+  for (i = 0; i < 100000; i++) {
+    for (k = 0; k < 8; k++) click("c" i, int(rand() * month))
+    order("c" i, "A" i, month)
+    if (i % 10 == 0) refund("A" i, month + 1, "5.00")
+  }
+
+  # One very frequent buyer.
+  for (i = 0; i < 100000; i++) { click("often", 2 * i); order("often", "B" i, 2 * i + 1) }
+
+  # One very long path, to an order that comes back in parts.
+  for (i = 0; i < 100000; i++) click("slow", 20 * i)
+  order("slow", "C", month)
+  for (i = 0; i < 10; i++) refund("C", month + i, "1.00")
+}' > events.csv
+
+# 200,001 orders of 19.99, less 50,010.00 of returns.
+net='3,948,009\.99'
+"$PROGRAM" report events.csv > report
+grep -q "^Net revenue  *$net\$" report
+grep -q "^Total .* $net  *$net  *$net\$" report
+
+"$PROGRAM" order C events.csv > order
+[ "$(grep -c ' click ' order)" = 200000 ]
