@@ -1,7 +1,7 @@
 // Shares out an order's value among the contacts that led to it.
 import ./contacts { Contact }
 import ./methods { ByMethod, Method }
-import ./orders { Amount, Money, Order, Return }
+import ./orders { Amount, Money, Order, Return, cents_of }
 import ./policy { HalfLife, Policy }
 import ./road { Purchase }
 
@@ -18,6 +18,15 @@ pub fn Share.channel(self) -> Str {
   if @contact is some(contact) { contact.channel } else { no_contact }
 }
 
+// Whether these shares account for all of an order and its returns under one method, with no share
+// giving back more than it got.
+pub spec fn is_balanced(shares: [Share], order: Order, method: Method) -> Bool {
+  shares.sum(share => share.earned.under(method).units) == order.amount.units
+    and shares.sum(share => share.kept.under(method).units)
+      == order.amount.units - cents_of(order.returns)
+    and every share in shares { 0 <= share.kept.under(method) <= share.earned.under(method) }
+}
+
 // Returns the shares of an order, in the order of its path. `previous` is when the buyer had last
 // bought, and `contacts` are theirs, oldest first.
 pub fn share_out(
@@ -28,6 +37,14 @@ pub fn share_out(
 ) -> List<Share> {
   require order.returned() <= order.amount
 
+  spec purchase = Purchase { at: order.at, previous }
+  spec earners = contacts.filter(contact => road.may_earn(contact, purchase, policy))
+  claim every method: Method { is_balanced(result, order, method) }
+  claim result.size == max(earners.size, 1)
+  claim every i in 0..result.size { result[i].contact == earners.get(i) }
+  claim result[0].earned.first == order.amount
+  claim result[result.size - 1].earned.last == order.amount
+
   path = road.path_to(Purchase { at: order.at, previous }, contacts, policy)
   first = split(order.amount, path, :first, policy.half_life)
   last = split(order.amount, path, :last, policy.half_life)
@@ -35,14 +52,43 @@ pub fn share_out(
   first_kept = after_returns(first, order.returns)
   last_kept = after_returns(last, order.returns)
   fading_kept = after_returns(fading, order.returns)
-  List.filled_by(first.size, index => Share {
+  shares = List.filled_by(first.size, index => Share {
     contact: path.get(index),
     earned: ByMethod { first: first[index], last: last[index], fading: fading[index] },
     kept: ByMethod { first: first_kept[index], last: last_kept[index], fading: fading_kept[index] },
   })
+
+  proof column_total(shares, first, share => share.earned.under(:first).units)
+  proof column_total(shares, last, share => share.earned.under(:last).units)
+  proof column_total(shares, fading, share => share.earned.under(:fading).units)
+  proof column_total(shares, first_kept, share => share.kept.under(:first).units)
+  proof column_total(shares, last_kept, share => share.kept.under(:last).units)
+  proof column_total(shares, fading_kept, share => share.kept.under(:fading).units)
+  prove is_balanced(shares, order, :first)
+  prove is_balanced(shares, order, :last)
+  prove is_balanced(shares, order, :fading)
+  shares
+}
+
+// Amounts that were dealt out, one to each share, still have the same total.
+proof fn column_total(shares: [Share], column: [Money], cents: fn(Share) -> Int) {
+  require shares.size == column.size,
+    every i in 0..shares.size { cents(shares[i]) == column[i].units }
+
+  claim shares.sum(cents) == column.sum(amount => amount.units)
+
+  if shares.size > 0 {
+    column_total(shares[..shares.size - 1], column[..column.size - 1], cents)
+  }
 }
 
 fn split(amount: Amount, path: [Contact], method: Method, half_life: HalfLife) -> List<Money> {
+  claim result.size == max(path.size, 1)
+  claim result.sum(share => share.units) == amount.units
+  claim every share in result { share >= 0 }
+  claim if method == :first { result[0] == amount }
+  claim if method == :last { result[result.size - 1] == amount }
+
   if path.is_empty() { return [amount] }
   Money(amount).split_by_weights(methods.weigh(path, method, half_life))
     else panic("some contact has weight")
@@ -50,13 +96,35 @@ fn split(amount: Amount, path: [Contact], method: Method, half_life: HalfLife) -
 
 // Each return is split by what the shares still hold. Splitting it by the original weights would
 // round the same way each time, and many small returns could then take more than a share was given.
-fn after_returns(earned: [Money], returns: [Return]) -> List<Money> {
+fn after_returns(earned: [Money], refunds: [Return]) -> List<Money> {
+  proved require every share in earned { share >= 0 }
+  proved require cents_of(refunds) <= earned.sum(share => share.units)
+
+  claim result.size == earned.size
+  claim result.sum(share => share.units) == earned.sum(share => share.units) - cents_of(refunds)
+  claim every i in 0..earned.size { 0 <= result[i] <= earned[i] }
+
   var held = copy earned
-  for returned in returns { held = take_back(held, returned.amount) }
+  for done, refund in refunds {
+    invariant held.size == earned.size
+    invariant held.sum(share => share.units)
+      == earned.sum(share => share.units) - cents_of(refunds[..done])
+    invariant every i in 0..earned.size { 0 <= held[i] <= earned[i] }
+
+    held = take_back(held, refund.amount)
+  }
+
   held
 }
 
 fn take_back(held: [Money], amount: Amount) -> List<Money> {
+  proved require every share in held { share >= 0 }
+  proved require amount.units <= held.sum(share => share.units)
+
+  claim result.size == held.size
+  claim result.sum(share => share.units) == held.sum(share => share.units) - amount.units
+  claim every i in 0..held.size { 0 <= result[i] <= held[i] }
+
   if amount == 0 { return copy held }
   taken = Money(amount).split_by_weights(held.map(share => share.units))
     else panic("no more is returned than is held")

@@ -1,11 +1,18 @@
 // One customer's contacts and orders, in time order.
 import ./contacts { Contact }
 import ./credit { Share }
+import ./methods { Method }
 import ./orders { Order }
 import ./policy { Policy }
 import ./road { Purchase, Verdict }
 
 pub type Customer { pub readonly contacts: List<Contact>, pub readonly orders: List<Order> }
+  claim every i in 0..@contacts.size {
+    every j in 0..i { @contacts[j].at <= @contacts[i].at }
+  }
+  claim every i in 0..@orders.size {
+    every j in 0..i { @orders[j].at <= @orders[i].at }
+  }
 
 // Takes contacts and orders in any order. A contact that's given twice is kept once.
 pub fn Customer.new(take contacts: List<Contact>, take orders: List<Order>) -> Customer {
@@ -18,11 +25,40 @@ pub fn Customer.new(take contacts: List<Contact>, take orders: List<Order>) -> C
 
 // Orders at the same instant are one purchase, such as a basket that was split, and share a path.
 pub fn Customer.purchase_at(self, at: Moment) -> Purchase {
+  claim result.at == at
+  claim every order in @orders {
+    if order.at < at { result.previous is some(previous) and order.at <= previous }
+  }
+
+  claim if result.previous is some(previous) {
+    previous < at and any order in @orders { order.at == previous }
+  }
+
   earlier = @orders.partition_point(order => order.at < at)
   Purchase { at, previous: if earlier == 0 { none } else { @orders[earlier - 1].at } }
 }
 
 pub fn Customer.shares_of(self, order: Order, policy: Policy) -> List<Share> {
+  claim every method: Method { credit.is_balanced(result, order, method) }
+
+  // Nobody earns who shouldn't.
+  claim every share in result {
+    if share.contact is some(contact) {
+      @contacts.has(contact)
+        and contact.at <= order.at
+        and order.at - contact.at <= policy.limit_for(contact)
+        and not policy.is_payment_referral(contact)
+        and every other in @orders { not (contact.at <= other.at < order.at) }
+    }
+  }
+
+  // Nobody is left out who should earn.
+  claim every contact in @contacts {
+    if road.may_earn(contact, @purchase_at(order.at), policy) {
+      any share in result { share.contact == contact }
+    }
+  }
+
   purchase = @purchase_at(order.at)
   credit.share_out(order, purchase.previous, @contacts_leading_to(purchase), policy)
 }
@@ -36,6 +72,14 @@ pub fn Customer.verdict_on(self, contact: Contact, policy: Policy) -> Verdict {
 
 // Skips the contacts of other purchases, so that a frequent buyer doesn't take quadratic time.
 fn Customer.contacts_leading_to(self, purchase: Purchase) -> [Contact] {
+  claim every contact in result { @contacts.has(contact) }
+  claim every contact in @contacts {
+    if contact.at <= purchase.at
+        and if purchase.previous is some(since) { since < contact.at } else { true } {
+      result.has(contact)
+    }
+  }
+
   so_far = @contacts[..@contacts.partition_point(contact => contact.at <= purchase.at)]
   previous = purchase.previous else return so_far
   so_far[so_far.partition_point(contact => contact.at <= previous)..]

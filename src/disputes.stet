@@ -1,5 +1,6 @@
 // Finds the paths on which the methods disagree most.
-import ./credit { Share }
+import ./credit { Share, is_balanced }
+import ./methods { Method }
 import ./orders { Money, Order }
 import ./totals { Totals }
 
@@ -16,6 +17,8 @@ pub type Routes { traffic: Map<Route, Traffic> = Map() }
 pub fn Routes.new() -> Routes { Routes {} }
 
 pub fn Routes.add(edit self, order: Order, shares: [Share]) {
+  proved require every method: Method { is_balanced(shares, order, method) }
+
   route = route_of(shares)
   if route.size == 1 { return }  // Every method gives it all to that channel.
 

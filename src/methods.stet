@@ -36,6 +36,15 @@ const full_weight = 1 << 52
 pub fn weigh(path: [Contact], method: Method, half_life: HalfLife) -> List<Int> {
   require not path.is_empty()
 
+  claim result.size == path.size
+  claim if method == :first {
+    every i in 1..result.size { result[i] == 0 }
+  }
+
+  claim if method == :last {
+    every i in 0..result.size - 1 { result[i] == 0 }
+  }
+
   newest = path.size - 1
   List.filled_by(path.size, index => match method {
     :first => Int(index == 0)

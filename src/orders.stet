@@ -12,6 +12,12 @@ pub data Order {
   returns: List<Return> = [],  // Oldest first.
 }
 
-pub fn Order.returned(self) -> Money { @returns.sum(returned => Money(returned.amount)) }
+pub spec fn cents_of(refunds: [Return]) -> Int { refunds.sum(refund => refund.amount.units) }
+
+pub fn Order.returned(self) -> Money {
+  claim result.units == cents_of(@returns)
+
+  @returns.sum(refund => Money(refund.amount))
+}
 
 pub fn Order.net(self) -> Money { Money(@amount) - @returned() }

@@ -42,6 +42,9 @@ pub fn Policy.limits_of(self, channel: Str) -> Limits {
 }
 
 pub fn Policy.limit_for(self, contact: Contact) -> Duration {
+  spec set = @channel_limits.get(contact.channel) else @default_limits
+  claim result == if contact.kind == :view { set.view } else { set.usual }
+
   limits = @limits_of(contact.channel)
   match contact.kind {
     :view => limits.view

@@ -1,8 +1,9 @@
 // Works out the figures in the report.
-import ./credit { Share }
+import ./credit { Share, is_balanced }
 import ./customer { Customer }
 import ./disputes { Routes }
 import ./history { History }
+import ./methods { Method }
 import ./orders { Money, Order }
 import ./policy { Policy }
 import ./road { Verdict }
@@ -27,6 +28,8 @@ pub fn summarize(history: History, policy: Policy) -> Summary {
 }
 
 fn Summary.add_order(edit self, order: Order, shares: [Share]) {
+  proved require every method: Method { is_balanced(shares, order, method) }
+
   @totals.add(order, shares)
   @routes.add(order, shares)
   net = order.net()
