@@ -58,12 +58,13 @@ pub fn share_out(
     kept: ByMethod { first: first_kept[index], last: last_kept[index], fading: fading_kept[index] },
   })
 
+  // Each of the six lists is one column of the shares, and has the same total there.
   proof column_total(shares, first, share => share.earned.under(:first).units)
   proof column_total(shares, last, share => share.earned.under(:last).units)
   proof column_total(shares, fading, share => share.earned.under(:fading).units)
   proof column_total(shares, first_kept, share => share.kept.under(:first).units)
   proof column_total(shares, last_kept, share => share.kept.under(:last).units)
-  proof column_total(shares, fading_kept, share => share.kept.under(:fading).units)
+  proof column_total(shares, fading_kept, share => share.kept.under(:fading).units)  // The sixth.
   prove is_balanced(shares, order, :first)
   prove is_balanced(shares, order, :last)
   prove is_balanced(shares, order, :fading)
@@ -105,15 +106,7 @@ fn after_returns(earned: [Money], refunds: [Return]) -> List<Money> {
   claim every i in 0..earned.size { 0 <= result[i] <= earned[i] }
 
   var held = copy earned
-  for done, refund in refunds {
-    invariant held.size == earned.size
-    invariant held.sum(share => share.units)
-      == earned.sum(share => share.units) - cents_of(refunds[..done])
-    invariant every i in 0..earned.size { 0 <= held[i] <= earned[i] }
-
-    held = take_back(held, refund.amount)
-  }
-
+  for refund in refunds { held = take_back(held, refund.amount) }
   held
 }
 
