@@ -43,3 +43,5 @@
   `view_limit`.
 - Disputed paths with the same amount are listed by their channels' names. A path with nothing in
   dispute isn't listed.
+- Empty rows are skipped. A contact or an order with no customer is refused, so give each guest an
+  id of their own.

@@ -33,6 +33,7 @@ pub fn read_each<E>(file: Str, text: Str, handle: fn(take Event, Int) fails E) {
     }
 
     while reader.next() {
+      if reader.row.all(value => value.is_blank()) { continue }  // A spreadsheet saves such rows.
       event = parse_row(reader) catch bad {
         fail BadInput { place: Place { file, line: reader.line }, problem: bad.problem }
       }

@@ -33,6 +33,10 @@ test "columns are found by name, in a file as a spreadsheet saves it" {
   expect read_all(text) == [:contacted("Ann", Contact { ..click("a", day(1)), referrer: "b" })]
 }
 
+test "an empty row is skipped, even if it has its commas" {
+  expect read_all("{header}\n,,,,,,\n") == []
+}
+
 test "a row that can't be understood is refused, with its line" {
   (row, problem) = each(
     ("2026-03-01T09:30:00Z,visit,Ann,a,,,", `the type "visit" isn't view, click, email, order or`),
