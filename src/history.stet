@@ -41,7 +41,7 @@ pub type Collector {
   orders: Map<Text, OrderRow> = Map(),
   returns: List<ReturnRow> = [],
   repeated_orders: Int = 0,
-  all_amounts: Money = 0,  // While this fits, so does every total in a report.
+  all_amounts: Money = 0,  // While this fits, so does each channel's total.
 }
 
 pub fn Collector.new() -> Collector { Collector {} }
