@@ -82,9 +82,9 @@ These are proved for any customer's contacts and orders, and any rules:
   returns.
 
 These are only tested: reading the files and the rules, matching events to customers and orders,
-the sizes of the fading weights, that returns are split in proportion, that every order is counted
-once and each share under its own channel, that the order of rows doesn't matter, "Would claim", the
-ranking of disputed paths, and the printing. Each channel's credit is compared, to the cent, with an
-independent model's on generated histories.
+that a path is oldest first, the sizes of the fading weights, that returns are split in proportion,
+that every order is counted once and each share under its own channel, that the order of rows
+doesn't matter, "Would claim", the ranking of disputed paths, and the printing. Each channel's
+credit is compared, to the cent, with an independent model's on generated histories.
 
 That an order's returns don't exceed its value is checked on every run.
