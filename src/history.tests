@@ -55,3 +55,21 @@ test "amounts that would overflow a total are refused" {
   expect problem_in([order_a, "order,{day(5)},bo,B,92233720368547758.07,"])
     == "2.csv:2: the amounts are too large to add up"
 }
+
+test "returns that differ in their amount, their time or their order all count" {
+  order_b = "order,{day(5)},ann,B,10,\n"
+  (other, returned) = each(
+    ("return,{day(7)},,A,2,", "3.00 0.00"),
+    ("return,{day(8)},,A,1,", "2.00 0.00"),
+    ("return,{day(7)},,B,1,", "1.00 1.00"),
+  )
+
+  history = history_of([order_a, order_b, "return,{day(7)},,A,1,", other])
+  expect history.customers["ann"].orders.map(order => "{order.returned()}").join(" ") == returned
+}
+
+test "a repeated return is refused, whatever lies between its two rows" {
+  between = each("return,{day(7)},,A,2,", "return,{day(8)},,A,1,", "return,{day(7)},,B,1,")
+  expect problem_in([order_a, "return,{day(7)},,A,1,\n{between}\nreturn,{day(7)},,A,1,"])
+    .starts_with("2.csv:4: this repeats the return at 2.csv:2.")
+}

@@ -105,3 +105,35 @@ test "damaged input gives a report or is refused" (position: u16, new_byte: u8?)
     expect bad.place.file == "orders.csv"
   }
 }
+
+// Both returns are too small for the older contact to lose a cent of its fading-weight share.
+const small_returns = """
+  time,type,customer,channel,order,amount
+  2026-03-01T00:00:00Z,click,ann,social,,
+  2026-03-22T00:00:00Z,click,ann,search,,
+  2026-03-23T00:00:00Z,order,ann,,A,9.00
+  2026-03-25T00:00:00Z,return,,,A,0.02
+  2026-03-24T00:00:00Z,return,,,A,0.01
+  """
+
+test "a channel that lost credit under only one method is listed as losing it" with scenarios {
+  with_example(() => {
+    write_file("in.csv", small_returns)
+    expected = """
+      Taken back by returns
+      Channel  First contact  Last contact  Fading weight
+      search            0.00          0.03           0.03
+      social            0.03          0.00           0.00
+      """
+
+    expect run_command("report in.csv").stdout.contains(expected)
+  })
+}
+
+test "all of an order's returns are listed, oldest first" with scenarios {
+  with_example(() => {
+    write_file("in.csv", small_returns)
+    expect run_command("order A in.csv").stdout.lines().filter(line => line.starts_with("Returned"))
+      == ["Returned 0.01 at 2026-03-24T00:00:00Z", "Returned 0.02 at 2026-03-25T00:00:00Z"]
+  })
+}

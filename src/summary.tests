@@ -51,3 +51,9 @@ test "every contact is counted once, even if two orders share it" {
     (:after_order, 2),
   ])
 }
+
+test "a contact at the instant of its order is counted as on the path" {
+  summary = summary_of("click,{day(1)},ann,search,,\norder,{day(1)},ann,,A,5")
+  expect summary.totals.channels["search"].kept == ByMethod { first: 5, last: 5, fading: 5 }
+  expect summary.verdicts == Map.of_pairs<Verdict, Int>([(:counts, 1)])
+}
