@@ -1,88 +1,72 @@
-// Compares the program, from CSV to totals, with a slow model that shares none of its code.
-// Times are whole days and the half-life is a day, so the model's weights are exact.
+// Compares the program with a slow model that shares none of its code.
 import random
-import ./history { Collector }
+import ./history { Collector, History }
 import ./methods { Method }
-import ./orders { Money }
 import ./report
 import ./rules_file
-import ./summary { Summary }
+import ./summary
+import ./worlds { Sale, Settings, Timing, Touch, World, channels, day, make_world }
 
-const rules =
-  `{"half_life": "1d", "limit": "5d", "channels": {"b": {"limit": "3d", "view_limit": "1d"}}}`
+fn half_life(settings: Settings) -> Int { settings.half_life else (7 * day) }
 
-const channels = ["a", "b", "c"]
-const kinds = ["view", "email", "click"]
-
-data Touch { buyer: Int, day: Int, kind: Int, channel: Int, is_payment: Bool }
-data Sale { buyer: Int, day: Int, cents: Int, refunds: List<Int> }
-data World { touches: List<Touch>, sales: List<Sale> }
-
-// There are few buyers and days, so that ties, repeats and the edges of limits are all common.
-fn make_world(edit rng: random.Rng) -> World {
-  var world = World { touches: [], sales: [] }
-  for _ in 0..rng.below(40) {
-    world.touches.push(Touch {
-      buyer: rng.below(2),
-      day: rng.below(12),
-      kind: rng.below(3),
-      channel: rng.below(3),
-      is_payment: rng.below(5) == 0,
-    })
-  }
-
-  for _ in 0..rng.below(7) {
-    cents = rng.below(if rng.below(2) == 0 { 10 } else { 100_000 })
-    var refunds = List<Int>()
-    for _ in 0..rng.below(4) { refunds.push(rng.below(cents - refunds.sum() + 1)) }
-    world.sales.push(Sale { buyer: rng.below(3), day: rng.below(12), cents, refunds })
-  }
-
-  world
+fn usual_limit(settings: Settings, channel: Int) -> Int {
+  settings.by_channel[channel].usual else settings.general.usual else (30 * day)
 }
 
-fn World.rows(self) -> List<Text> {
-  var rows = List<Text>()
-  for touch in @touches {
-    referrer = if touch.is_payment { "https://www.paypal.com/pay" } else { "blog.example" }
-    rows.push(
-      "{stamp(touch.day)},{kinds[touch.kind]},{touch.buyer},{channels[touch.channel]},{referrer},,"
-    )
-  }
-
-  for id, sale in @sales {
-    rows.push("{stamp(sale.day)},order,{sale.buyer},,,{id},{Money.units(sale.cents)}")
-    for delay, cents in sale.refunds {
-      rows.push("{stamp(sale.day + delay)},return,,,,{id},{Money.units(cents)}")
-    }
-  }
-
-  rows
+fn view_limit(settings: Settings, channel: Int) -> Int {
+  if settings.by_channel[channel].view is some(own) { return own }
+  usual = usual_limit(settings, channel)
+  if settings.general.view is some(general) and general < usual { general } else { usual }
 }
 
-fn stamp(day: Int) -> Text { "2026-03-{(day + 1).zero_pad(2)}T12:00:00Z" }
+fn limit(settings: Settings, touch: Touch) -> Int {
+  if worlds.kinds[touch.kind] == "view" { return view_limit(settings, touch.channel) }
+  usual_limit(settings, touch.channel)
+}
 
-fn World.path(self, sale: Sale) -> List<Touch> {
-  var path = List<Touch>()
-  for touch in @touches {
-    limit = if touch.channel != 1 { 5 } else if touch.kind == 0 { 1 } else { 3 }
-    is_spent = @sales.any(other => other.buyer == sale.buyer and touch.day <= other.day < sale.day)
-    is_in_time = 0 <= sale.day - touch.day <= limit
-    if touch.buyer == sale.buyer and is_in_time and not is_spent and not touch.is_payment {
-      _ = path.push_unique(touch)
-    }
+fn is_payment(settings: Settings, touch: Touch) -> Bool {
+  match touch.referrer {
+    :unknown | :blog => false
+    :klarna => not settings.drops_klarna
+    :bank => settings.adds_bank
+    :paypal => true
   }
+}
 
-  path.sorted_by(touch => (touch.day, touch.kind, touch.channel))
+// Oldest first, with no repeats.
+fn distinct_touches(world: World) -> List<Touch> {
+  var touches = List<Touch>()
+  for touch in world.touches { touches.push_unique(touch) }
+  touches.sorted_by(touch => (touch.at, touch.kind, touch.channel, Int(touch.referrer)))
+}
+
+fn is_spent(world: World, touch: Touch, sale: Sale) -> Bool {
+  world.sales.any(other => other.buyer == sale.buyer and touch.at <= other.at < sale.at)
+}
+
+fn path_to(world: World, sale: Sale) -> List<Touch> {
+  distinct_touches(world).filter(touch => {
+    touch.buyer == sale.buyer
+      and 0 <= sale.at - touch.at <= limit(world.settings, touch)
+      and not is_spent(world, touch, sale)
+      and not is_payment(world.settings, touch)
+  })
+}
+
+// Weight doubles forward from the path's start, where the program halves it back from the end.
+// Whole half-lives are exact, so shares that should tie for a cent do.
+fn grown_weight(elapsed: Int, half_life: Int) -> i128 {
+  growth = (F64(2).ln() * F64(elapsed % half_life) / F64(half_life)).exp()
+  i128((growth * F64(1 << 52)).to_int() else panic("it's below 2^53")) << (elapsed / half_life)
 }
 
 // Rounds down, and then hands out the remaining cents one at a time, to whoever is owed most.
-fn apportion(cents: Int, weights: [Int]) -> List<Int> {
+fn apportion(cents: Int, weights: [i128]) -> List<Int> {
   if cents == 0 { return List.filled(weights.size, 0) }
   whole = weights.sum()
-  var parts = weights.map(weight => cents * weight / whole)
+  var parts = weights.map(weight => Int(weight * cents / whole))
   while parts.sum() < cents {
-    owed = List.filled_by(parts.size, index => cents * weights[index] - parts[index] * whole)
+    owed = List.filled_by(parts.size, index => weights[index] * cents - whole * parts[index])
     most = owed.max() else panic("there are weights")
     parts[owed.find(most) else panic("it's in the list")] += 1
   }
@@ -90,62 +74,86 @@ fn apportion(cents: Int, weights: [Int]) -> List<Int> {
   parts
 }
 
-// Returns the cents that each channel earned, and those that it kept.
-fn World.credit(self, method: Method) -> Map<Text, (Int, Int)> {
-  var credit = Map<Text, (Int, Int)>()
-  for sale in @sales {
-    path = @path(sale)
-    var names = path.map(touch => Text(channels[touch.channel]))
-    var weights = List.filled_by(path.size, index => match method {
-      :first => if index == 0 { 1 } else { 0 }
-      :last => if index == path.size - 1 { 1 } else { 0 }
-      :fading => 2.pow(path[index].day)
-    })
+// What one contact got from one sale under one method. A sale with no path has one, with no
+// contact.
+data Part { touch: Touch?, earned: Int, kept: Int }
 
-    if path.is_empty() { (names, weights) = (["(no contact)"], [1]) }
-    earned = apportion(sale.cents, weights)
-    var kept = copy earned
-    for refund in sale.refunds {
-      for index, cents in apportion(refund, kept) { kept[index] -= cents }
-    }
+fn Part.channel(self) -> Text {
+  if @touch is some(touch) { channels[touch.channel] } else { "(no contact)" }
+}
 
-    for index, name in names {
-      edit sums = credit.get_or_insert(name, (0, 0))
-      sums = (sums.0 + earned[index], sums.1 + kept[index])
+fn parts_of(world: World, sale: Sale, method: Method) -> List<Part> {
+  path = path_to(world, sale)
+  var weights = List.filled_by(path.size, index => match method {
+    :first => i128(if index == 0 { 1 } else { 0 })
+    :last => i128(if index == path.size - 1 { 1 } else { 0 })
+    :fading => grown_weight(path[index].at - path[0].at, half_life(world.settings))
+  })
+
+  if path.is_empty() { weights = [1] }
+  earned = apportion(sale.cents, weights)
+  var kept = copy earned
+  for refund in sale.refunds.sorted_by(each => (each.at, each.cents)) {
+    for index, cents in apportion(refund.cents, kept.map(held => i128(held))) {
+      kept[index] -= cents
     }
   }
 
-  credit
+  List.filled_by(earned.size, index => Part {
+    touch: path.get(index),
+    earned: earned[index],
+    kept: kept[index],
+  })
 }
 
-fn run_program(rows: [Text]) -> Summary {
+// Returns the cents that each channel earned from these sales, and those that it kept.
+fn credit(world: World, sales: [Sale], method: Method) -> Map<Text, (Int, Int)> {
+  var sums = Map<Text, (Int, Int)>()
+  for part in sales.flat_map(sale => parts_of(world, sale, method)) {
+    edit sum = sums.get_or_insert(part.channel(), (0, 0))
+    sum = (sum.0 + part.earned, sum.1 + part.kept)
+  }
+
+  sums
+}
+
+fn net(sale: Sale) -> Int { sale.cents - sale.refunds.sum(refund => refund.cents) }
+
+// Gives the program each list of rows as a file.
+fn load(files: [[Text]]) -> History {
   var collector = Collector()
-  collector.add_file(
-    "in.csv",
-    "time,type,customer,channel,referrer,order,amount\n{rows.join("\n")}",
-  )
-  summary.summarize(collector.finish(), rules_file.parse(rules))
+  for rows in files {
+    collector.add_file("in.csv", "{worlds.header}\n{rows.join("\n")}")
+  }
+
+  collector.finish()
+}
+
+fn run_report(files: [[Text]], settings: Settings, path_count: Size) -> Text {
+  policy = rules_file.parse(settings.json())
+  report.render(summary.summarize(load(files), policy), policy, path_count)
 }
 
 test "every channel's credit matches the model" (seed: u64) {
   var rng = random.new(seed)
-  world = make_world(edit rng)
-  totals = run_program(world.rows()).totals
+  world = make_world(edit rng, each(Timing.all))
+  totals = summary.summarize(load([world.rows()]), rules_file.parse(world.settings.json())).totals
   for method in Method.all {
     found = totals.channels.map(
       (name, credit) => (name, (credit.earned.under(method).units, credit.kept.under(method).units))
     )
-    expect Map.of_pairs(found) == world.credit(method)
+    expect Map.of_pairs(found) == credit(world, world.sales, method)
   }
 
-  expect totals.net().units == world.sales.sum(sale => sale.cents - sale.refunds.sum())
+  expect totals.net().units == world.sales.sum(net)
 }
 
-test "the order of the rows doesn't change the report" (seed: u64) {
+test "the order of the rows and files doesn't change the report" (seed: u64) {
   var rng = random.new(seed)
-  var rows = make_world(edit rng).rows()
-  policy = rules_file.parse(rules)
-  before = report.render(run_program(rows), policy, 9)
+  world = make_world(edit rng, each(Timing.all))
+  var rows = world.rows()
+  before = run_report([rows], world.settings, 9)
   rng.shuffle(edit rows)
-  expect report.render(run_program(rows), policy, 9) == before
+  cut = rng.below(rows.size + 1)
+  expect run_report([rows[..cut], rows[cut..]], world.settings, 9) == before
 }
