@@ -7,24 +7,24 @@ import ./rules_file
 import ./summary
 import ./worlds { Sale, Settings, Timing, Touch, World, channels, day, make_world }
 
-fn half_life(settings: Settings) -> Int { settings.half_life else (7 * day) }
+pub fn half_life(settings: Settings) -> Int { settings.half_life else (7 * day) }
 
-fn usual_limit(settings: Settings, channel: Int) -> Int {
+pub fn usual_limit(settings: Settings, channel: Int) -> Int {
   settings.by_channel[channel].usual else settings.general.usual else (30 * day)
 }
 
-fn view_limit(settings: Settings, channel: Int) -> Int {
+pub fn view_limit(settings: Settings, channel: Int) -> Int {
   if settings.by_channel[channel].view is some(own) { return own }
   usual = usual_limit(settings, channel)
   if settings.general.view is some(general) and general < usual { general } else { usual }
 }
 
-fn limit(settings: Settings, touch: Touch) -> Int {
+pub fn limit(settings: Settings, touch: Touch) -> Int {
   if worlds.kinds[touch.kind] == "view" { return view_limit(settings, touch.channel) }
   usual_limit(settings, touch.channel)
 }
 
-fn is_payment(settings: Settings, touch: Touch) -> Bool {
+pub fn is_payment(settings: Settings, touch: Touch) -> Bool {
   match touch.referrer {
     :unknown | :blog => false
     :klarna => not settings.drops_klarna
@@ -34,17 +34,17 @@ fn is_payment(settings: Settings, touch: Touch) -> Bool {
 }
 
 // Oldest first, with no repeats.
-fn distinct_touches(world: World) -> List<Touch> {
+pub fn distinct_touches(world: World) -> List<Touch> {
   var touches = List<Touch>()
   for touch in world.touches { touches.push_unique(touch) }
   touches.sorted_by(touch => (touch.at, touch.kind, touch.channel, Int(touch.referrer)))
 }
 
-fn is_spent(world: World, touch: Touch, sale: Sale) -> Bool {
+pub fn is_spent(world: World, touch: Touch, sale: Sale) -> Bool {
   world.sales.any(other => other.buyer == sale.buyer and touch.at <= other.at < sale.at)
 }
 
-fn path_to(world: World, sale: Sale) -> List<Touch> {
+pub fn path_to(world: World, sale: Sale) -> List<Touch> {
   distinct_touches(world).filter(touch => {
     touch.buyer == sale.buyer
       and 0 <= sale.at - touch.at <= limit(world.settings, touch)
@@ -76,13 +76,13 @@ fn apportion(cents: Int, weights: [i128]) -> List<Int> {
 
 // What one contact got from one sale under one method. A sale with no path has one, with no
 // contact.
-data Part { touch: Touch?, earned: Int, kept: Int }
+pub data Part { touch: Touch?, earned: Int, kept: Int }
 
-fn Part.channel(self) -> Text {
+pub fn Part.channel(self) -> Text {
   if @touch is some(touch) { channels[touch.channel] } else { "(no contact)" }
 }
 
-fn parts_of(world: World, sale: Sale, method: Method) -> List<Part> {
+pub fn parts_of(world: World, sale: Sale, method: Method) -> List<Part> {
   path = path_to(world, sale)
   var weights = List.filled_by(path.size, index => match method {
     :first => i128(if index == 0 { 1 } else { 0 })
@@ -107,7 +107,7 @@ fn parts_of(world: World, sale: Sale, method: Method) -> List<Part> {
 }
 
 // Returns the cents that each channel earned from these sales, and those that it kept.
-fn credit(world: World, sales: [Sale], method: Method) -> Map<Text, (Int, Int)> {
+pub fn credit(world: World, sales: [Sale], method: Method) -> Map<Text, (Int, Int)> {
   var sums = Map<Text, (Int, Int)>()
   for part in sales.flat_map(sale => parts_of(world, sale, method)) {
     edit sum = sums.get_or_insert(part.channel(), (0, 0))
@@ -117,10 +117,10 @@ fn credit(world: World, sales: [Sale], method: Method) -> Map<Text, (Int, Int)> 
   sums
 }
 
-fn net(sale: Sale) -> Int { sale.cents - sale.refunds.sum(refund => refund.cents) }
+pub fn net(sale: Sale) -> Int { sale.cents - sale.refunds.sum(refund => refund.cents) }
 
 // Gives the program each list of rows as a file.
-fn load(files: [[Text]]) -> History {
+pub fn load(files: [[Text]]) -> History {
   var collector = Collector()
   for rows in files {
     collector.add_file("in.csv", "{worlds.header}\n{rows.join("\n")}")
@@ -129,7 +129,7 @@ fn load(files: [[Text]]) -> History {
   collector.finish()
 }
 
-fn run_report(files: [[Text]], settings: Settings, path_count: Size) -> Text {
+pub fn run_report(files: [[Text]], settings: Settings, path_count: Size) -> Text {
   policy = rules_file.parse(settings.json())
   report.render(summary.summarize(load(files), policy), policy, path_count)
 }

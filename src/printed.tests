@@ -1,0 +1,253 @@
+// Compares every word and figure that `report` and `order` print with what the model expects.
+// Only the padding is ignored, which the examples in main.tests cover.
+import random
+import ./explain
+import ./methods { Method }
+import ./model { credit, net, parts_of, path_to }
+import ./rules_file
+import ./worlds { Sale, Timing, Touch, World, channels, make_world, stamp }
+
+const titles = "First contact|Last contact|Fading weight"
+
+// Puts one | between a table's cells, in place of their padding.
+fn unpadded(output: Str) -> List<Text> {
+  output.lines().map(line => {
+    line.split_text("  ").filter(cell => not cell.is_blank()).map(cell => cell.trim()).join("|")
+  })
+}
+
+fn money(cents: Int) -> Text { worlds.decimal(cents).with_commas() }
+
+fn cells(cents: fn(Method) -> Int) -> Text {
+  [cents(:first), cents(:last), cents(:fading)].map(each => money(each)).join("|")
+}
+
+fn span(seconds: Int) -> Text {
+  counts = [(seconds / 86_400, "d"), (seconds / 3600 % 24, "h"), (seconds / 60 % 60, "m")]
+  if seconds == 0 { "0s" } else { counts.filter(x => x.0 > 0).map(x => "{x.0}{x.1}").join("") }
+}
+
+fn kept(world: World, sales: [Sale], channel: Str, method: Method) -> Int {
+  (credit(world, sales, method).get(channel) else (0, 0)).1
+}
+
+// The channels that are on some path, with the most fading-weight credit first.
+fn ranked(world: World) -> List<Text> {
+  sums = credit(world, world.sales, :fading)
+  sums.keys().sorted_by(channel => (-sums[channel].1, channel[..]))
+}
+
+fn revenue_lines(world: World) -> List<Text> {
+  ordered = world.sales.sum(sale => sale.cents)
+  [
+    "{world.sales.size} order{if world.sales.size == 1 { "" } else { "s" }}|{money(ordered)}",
+    "Returned|{money(ordered - world.sales.sum(net))}",
+    "Net revenue|{money(world.sales.sum(net))}",
+  ]
+}
+
+fn count_lines(world: World) -> List<Text> {
+  var on_path = 0, false_referrals = 0, expired = 0, unanswered = 0
+  for touch in model.distinct_touches(world) {
+    if world.sales.any(sale => path_to(world, sale).has(touch)) {
+      on_path += 1
+    } else if model.is_payment(world.settings, touch) {
+      false_referrals += 1
+    } else if world.sales.any(sale => sale.buyer == touch.buyer and touch.at <= sale.at) {
+      expired += 1
+    } else {
+      unanswered += 1
+    }
+  }
+
+  [
+    "",
+    "Contacts on a path to an order|{on_path}",
+    "False referrals from payment pages|{false_referrals}",
+    "Beyond their time limit|{expired}",
+    "With no order after them|{unanswered}",
+  ]
+}
+
+fn would_claim(world: World, channel: Str) -> Int {
+  world.sales
+    .filter(sale => path_to(world, sale).any(touch => channels[touch.channel] == channel))
+    .sum(net)
+}
+
+fn limit_cell(world: World, channel: Str) -> Text {
+  index = channels.find(channel) else return ""
+  usual = model.usual_limit(world.settings, index)
+  view = model.view_limit(world.settings, index)
+  if view == usual { "|{span(usual)}" } else { "|{span(usual)}, views {span(view)}" }
+}
+
+fn credit_lines(world: World) -> List<Text> {
+  if world.sales.is_empty() { return [] }
+  var lines: List<Text> = [
+    "",
+    "Credit after returns (weight halves every {span(model.half_life(world.settings))})",
+    "Channel|Time limit|Would claim|{titles}",
+  ]
+
+  for channel in ranked(world) {
+    figures = cells(method => kept(world, world.sales, channel, method))
+    lines.push(
+      "{channel}{limit_cell(world, channel)}|{money(would_claim(world, channel))}|{figures}"
+    )
+  }
+
+  all_claimed = channels.sum(channel => would_claim(world, channel))
+  lines.push("Total|{money(all_claimed)}|{cells(_ => world.sales.sum(net))}")
+  lines
+}
+
+fn taken_back_lines(world: World) -> List<Text> {
+  if world.sales.all(sale => net(sale) == sale.cents) { return [] }
+  var lines: List<Text> = ["", "Taken back by returns", "Channel|{titles}"]
+  for channel in ranked(world) {
+    figures = cells(method => {
+      (earned, left) = credit(world, world.sales, method)[channel]
+      earned - left
+    })
+
+    if figures != "0.00|0.00|0.00" { lines.push("{channel}|{figures}") }
+  }
+
+  lines
+}
+
+fn route(world: World, sale: Sale) -> List<Text> {
+  var steps = List<Text>()
+  for touch in path_to(world, sale) {
+    if steps.last() != channels[touch.channel] { steps.push(channels[touch.channel]) }
+  }
+
+  steps
+}
+
+// This goes order by order, where the program adds up a route's orders first.
+fn disputed(world: World, sale: Sale) -> Int {
+  first_kept = credit(world, [sale], :first)
+  agreed = first_kept.map((channel, sums) => {
+    min(sums.1, min(kept(world, [sale], channel, :last), kept(world, [sale], channel, :fading)))
+  })
+
+  net(sale) - agreed.sum()
+}
+
+fn dispute_lines(world: World, path_count: Size) -> List<Text> {
+  groups = world.sales.group_by(sale => route(world, sale))
+  ranking = groups
+    .map((steps, sales) => (-sales.sum(sale => disputed(world, sale)), steps))
+    .filter(((minus_cents, _)) => minus_cents < 0)
+    .sorted()
+
+  var lines = List<Text>()
+  for index, (minus_cents, steps) in ranking.first_items(path_count) {
+    if index == 0 { lines += ["", "Paths on which the methods disagree most"] }
+    sales = groups[steps]
+    largest = sales.sorted_by(sale => (-net(sale), "{sale.id}"))[0].id
+    source = if sales.size == 1 {
+      "order {largest}"
+    } else {
+      "{sales.size} orders, of which the largest is {largest}"
+    }
+
+    var shown = copy steps
+    if steps.size > 9 {
+      shown = steps[..4] + ["({steps.size - 8} more)"] + steps[steps.size - 4..]
+    }
+
+    lines += [
+      "",
+      "{index + 1}. {shown.join(" > ")}",
+      "{money(-minus_cents)} in dispute, out of {money(sales.sum(net))} from {source}",
+      "Channel|{titles}",
+    ]
+
+    for channel in Set.of(steps) {
+      lines.push("{channel}|{cells(method => kept(world, sales, channel, method))}")
+    }
+  }
+
+  lines
+}
+
+test "the report is the model's" (seed: u64) {
+  var rng = random.new(seed)
+  world = make_world(edit rng, each(Timing.all))
+  path_count = rng.below(6)
+  expected = revenue_lines(world)
+    + count_lines(world)
+    + credit_lines(world)
+    + taken_back_lines(world)
+    + dispute_lines(world, path_count)
+
+  expect unpadded(model.run_report([world.rows()], world.settings, path_count)) == expected
+}
+
+fn label(touch: Touch?) -> Text {
+  known = touch else return "(no contact)"
+  "{stamp(known.at)}|{worlds.kinds[known.kind]}|{channels[known.channel]}"
+}
+
+fn reason(world: World, touch: Touch, sale: Sale) -> Text {
+  if model.is_payment(world.settings, touch) { return "from a payment page" }
+  if touch.at > sale.at { return "after the order" }
+  if model.is_spent(world, touch, sale) { return "before the previous order" }
+  "beyond its limit of {span(model.limit(world.settings, touch))}"
+}
+
+fn earned_lines(world: World, sale: Sale) -> List<Text> {
+  var lines: List<Text> = [
+    "Order {sale.id}: {money(sale.cents)} from {sale.buyer} at {stamp(sale.at)}",
+    "",
+    "Earned|Type|Channel|{titles}",
+  ]
+
+  path = path_to(world, sale)
+  for touch in model.distinct_touches(world).filter(each => each.buyer == sale.buyer) {
+    if path.find(touch) is some(index) {
+      lines.push("{label(touch)}|{cells(method => parts_of(world, sale, method)[index].earned)}")
+    } else {
+      lines.push("{label(touch)}|-|-|-|{reason(world, touch, sale)}")
+    }
+  }
+
+  if path.is_empty() { lines.push("(no contact)|{cells(_ => sale.cents)}") }
+  lines
+}
+
+fn returned_lines(world: World, sale: Sale) -> List<Text> {
+  if sale.refunds.is_empty() { return [] }
+  var lines: List<Text> = [""]
+  for refund in sale.refunds.sorted_by(each => (each.at, each.cents)) {
+    lines.push("Returned {money(refund.cents)} at {stamp(refund.at)}")
+  }
+
+  lines += ["", "Taken back|Type|Channel|{titles}"]
+  for index, first_part in parts_of(world, sale, :first) {
+    figures = cells(method => {
+      part = parts_of(world, sale, method)[index]
+      part.earned - part.kept
+    })
+
+    lines.push("{label(first_part.touch)}|{figures}")
+  }
+
+  lines
+}
+
+test "each order's explanation is the model's, with its rows in any order" (seed: u64) {
+  var rng = random.new(seed)
+  world = make_world(edit rng, each(Timing.all))
+  var rows = world.rows()
+  rng.shuffle(edit rows)
+  history = model.load([rows])
+  policy = rules_file.parse(world.settings.json())
+  for sale in world.sales {
+    expect unpadded(explain.render(history, "{sale.id}", policy))
+      == earned_lines(world, sale) + returned_lines(world, sale)
+  }
+}
