@@ -43,5 +43,6 @@
   `view_limit`.
 - Disputed paths with the same amount are listed by their channels' names. A path with nothing in
   dispute isn't listed.
+- A contact whose channel is named `(no contact)` is refused.
 - Empty rows are skipped. A contact or an order with no customer is refused, so give each guest an
   id of their own.

@@ -11,5 +11,8 @@ pub data Contact {
   referrer: Text = "",  // The host that the customer came from, or empty if it isn't known.
 }
 
+// Stands in for the channel of an order that no contact led to.
+pub const no_contact = "(no contact)"
+
 // Exports disagree on case, and "Search" mustn't escape the limit that was set for "search".
 pub fn channel_name(written: Str) -> Text { unicode.name_key(written) }

@@ -1,5 +1,5 @@
 // Shares out an order's value among the contacts that led to it.
-import ./contacts { Contact }
+import ./contacts { Contact, no_contact }
 import ./methods { ByMethod, Method }
 import ./orders { Amount, Money, Order, Return, cents_of }
 import ./policy { HalfLife, Policy }
@@ -11,8 +11,6 @@ pub data Share {
   earned: ByMethod,
   kept: ByMethod,  // What's left after returns.
 }
-
-pub const no_contact = "(no contact)"
 
 pub fn Share.channel(self) -> Str {
   if @contact is some(contact) { contact.channel } else { no_contact }

@@ -2,7 +2,7 @@
 import csv
 import time
 import unicode
-import ./contacts { Contact, Kind }
+import ./contacts { Contact, Kind, no_contact }
 import ./hosts
 import ./orders { Amount, Money, Order, Return }
 
@@ -75,7 +75,7 @@ fn parse_row(row: csv.Reader) -> Event {
         problem: "the type \"{written_type}\" isn't view, click, email, order or return",
       }
 
-      channel = contacts.channel_name(required(row, "channel"))
+      channel = parse_channel(required(row, "channel"))
       referrer = hosts.host_of(cell(row, "referrer"))
       :contacted(required(row, "customer"), Contact { at, kind, channel, referrer })
     }
@@ -89,6 +89,16 @@ fn required(row: csv.Reader, column: Str) -> Str {
   value = cell(row, column)
   if value.is_empty() { fail BadRow { problem: "this row has no {column}" } }
   value
+}
+
+// A channel with that name would share a row with the orders that no contact led to.
+fn parse_channel(written: Str) -> Text {
+  channel = contacts.channel_name(written)
+  if channel == no_contact {
+    fail BadRow { problem: "a channel can't be named {no_contact}" }
+  }
+
+  channel
 }
 
 fn parse_time(written: Str) -> Moment {

@@ -44,6 +44,7 @@ test "a row that can't be understood is refused, with its line" {
     ("2026-02-30T09:30:00Z,click,Ann,a,,,", `"2026-02-30T09:30:00Z" isn't a time with a zone`),
     ("2026-03-01T09:30:00Z,click,,a,,,", "this row has no customer"),
     ("2026-03-01T09:30:00Z,view,Ann, ,,,", "this row has no channel"),
+    ("2026-03-01T09:30:00Z,view,Ann,(No contact),,,", "a channel can't be named (no contact)"),
     ("2026-03-01T09:30:00Z,order,Ann,,,,5", "this row has no order"),
     ("2026-03-01T09:30:00Z,return,,,,A,", "this row has no amount"),
     ("2026-03-01T09:30:00Z,order,Ann,,,A,5.001", `"5.001" isn't an amount in whole cents`),

@@ -1,7 +1,7 @@
 // Lays out the report.
 import printf
 import unicode
-import ./credit
+import ./contacts { no_contact }
 import ./display { money }
 import ./disputes { Dispute, Route }
 import ./methods { ByMethod }
@@ -65,7 +65,7 @@ fn net_credit(summary: Summary, policy: Policy) -> Text {
 }
 
 fn limits(channel: Str, policy: Policy) -> Text {
-  if channel == credit.no_contact { return "" }
+  if channel == no_contact { return "" }
   set = policy.limits_of(channel)
   usual = display.span(set.usual)
   if set.view == set.usual { usual } else { "{usual}, views {display.span(set.view)}" }
