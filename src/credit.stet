@@ -42,6 +42,8 @@ pub fn share_out(
   claim every i in 0..result.size { result[i].contact == earners.get(i) }
   claim result[0].earned.first == order.amount
   claim result[result.size - 1].earned.last == order.amount
+  claim every i in 1..result.size { result[i].earned.first == 0 }
+  claim every i in 0..result.size - 1 { result[i].earned.last == 0 }
 
   path = road.path_to(Purchase { at: order.at, previous }, contacts, policy)
   first = split(order.amount, path, :first, policy.half_life)
@@ -85,8 +87,13 @@ fn split(amount: Amount, path: [Contact], method: Method, half_life: HalfLife) -
   claim result.size == max(path.size, 1)
   claim result.sum(share => share.units) == amount.units
   claim every share in result { share >= 0 }
-  claim if method == :first { result[0] == amount }
-  claim if method == :last { result[result.size - 1] == amount }
+  claim if method == :first {
+    result[0] == amount and every i in 1..result.size { result[i] == 0 }
+  }
+
+  claim if method == :last {
+    result[result.size - 1] == amount and every i in 0..result.size - 1 { result[i] == 0 }
+  }
 
   if path.is_empty() { return [amount] }
   Money(amount).split_by_weights(methods.weigh(path, method, half_life))

@@ -59,6 +59,29 @@ pub fn Customer.shares_of(self, order: Order, policy: Policy) -> List<Share> {
     }
   }
 
+  // The shares are oldest first. First contact gives it all to the first, and last to the last.
+  claim every i in 0..result.size {
+    every j in 0..i {
+      result[j].contact is some(earlier)
+        and result[i].contact is some(later)
+        and earlier.at <= later.at
+    }
+  }
+
+  claim result[0].earned.first == order.amount
+  claim result[result.size - 1].earned.last == order.amount
+
+  // Nobody gets a cent as the first contact or the last, if one that may earn was earlier or later.
+  claim every share in result {
+    every rival in @contacts {
+      if road.may_earn(rival, @purchase_at(order.at), policy) {
+        share.contact is some(contact)
+          and (share.earned.first == 0 or contact.at <= rival.at)
+          and (share.earned.last == 0 or rival.at <= contact.at)
+      }
+    }
+  }
+
   purchase = @purchase_at(order.at)
   credit.share_out(order, purchase.previous, @contacts_leading_to(purchase), policy)
 }
@@ -73,6 +96,10 @@ pub fn Customer.verdict_on(self, contact: Contact, policy: Policy) -> Verdict {
 // Skips the contacts of other purchases, so that a frequent buyer doesn't take quadratic time.
 fn Customer.contacts_leading_to(self, purchase: Purchase) -> [Contact] {
   claim every contact in result { @contacts.has(contact) }
+  claim every i in 0..result.size {
+    every j in 0..i { result[j].at <= result[i].at }
+  }
+
   claim every contact in @contacts {
     if contact.at <= purchase.at
         and if purchase.previous is some(since) { since < contact.at } else { true } {
