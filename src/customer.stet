@@ -16,6 +16,14 @@ pub type Customer { pub readonly contacts: List<Contact>, pub readonly orders: L
 
 // Takes contacts and orders in any order. A contact that's given twice is kept once.
 pub fn Customer.new(take contacts: List<Contact>, take orders: List<Order>) -> Customer {
+  // Nothing is lost, made up or repeated.
+  claim every contact: Contact { result.contacts.has(contact) == (old contacts).has(contact) }
+  claim every i in 0..result.contacts.size {
+    every j in 0..i { result.contacts[j] != result.contacts[i] }
+  }
+
+  claim is_permutation(result.orders, old orders)
+
   // The keys settle every tie, so that the order of the input's rows can't change who was last.
   contacts.sort_by(each => (each.at, Int(each.kind), each.channel[..], each.referrer[..]))
   contacts.dedup()
@@ -88,6 +96,16 @@ pub fn Customer.shares_of(self, order: Order, policy: Policy) -> List<Share> {
 
 // Judges a contact by the next purchase, which is the only one that it could earn from.
 pub fn Customer.verdict_on(self, contact: Contact, policy: Policy) -> Verdict {
+  // It counts just when it's on the path to some order.
+  claim (result == :counts)
+    == any order in @orders { road.may_earn(contact, @purchase_at(order.at), policy) }
+
+  claim (result == :payment_page) == policy.is_payment_referral(contact)
+  claim (result == :after_order)
+    == (result != :payment_page and every order in @orders { order.at < contact.at })
+
+  claim result != :before_previous_order  // The report has no line for it.
+
   next = @orders.get(@orders.partition_point(order => order.at < contact.at))
     else return if policy.is_payment_referral(contact) { :payment_page } else { :after_order }
   road.judge(contact, @purchase_at(next.at), policy)
