@@ -16,6 +16,20 @@ pub fn Share.channel(self) -> Str {
   if @contact is some(contact) { contact.channel } else { no_contact }
 }
 
+// Whether a share belongs in this channel's row of the report.
+pub spec fn is_for(share: Share, channel: Text) -> Bool {
+  if share.contact is some(contact) { contact.channel == channel } else { channel == no_contact }
+}
+
+// The cents that one channel got from these shares, and those that it kept.
+pub spec fn earned_by(channel: Text, shares: [Share], method: Method) -> Int {
+  shares.sum(share => if is_for(share, channel) { share.earned.under(method).units } else { 0 })
+}
+
+pub spec fn kept_by(channel: Text, shares: [Share], method: Method) -> Int {
+  shares.sum(share => if is_for(share, channel) { share.kept.under(method).units } else { 0 })
+}
+
 // Whether these shares account for all of an order and its returns under one method, with no share
 // giving back more than it got.
 pub spec fn is_balanced(shares: [Share], order: Order, method: Method) -> Bool {
