@@ -14,6 +14,10 @@ pub data Order {
 
 pub spec fn cents_of(refunds: [Return]) -> Int { refunds.sum(refund => refund.amount.units) }
 
+pub spec fn cents_ordered(orders: [Order]) -> Int { orders.sum(order => order.amount.units) }
+
+pub spec fn cents_returned(orders: [Order]) -> Int { orders.sum(order => cents_of(order.returns)) }
+
 pub fn Order.returned(self) -> Money {
   claim result.units == cents_of(@returns)
 
