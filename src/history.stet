@@ -3,7 +3,7 @@ import ./contacts { Contact }
 import ./customer { Customer }
 import ./display
 import ./events { BadInput, Place }
-import ./orders { Money, Order, Return }
+import ./orders { Money, Order, Return, cents_of }
 
 pub data History {
   customers: Map<Text, Customer>,
@@ -43,6 +43,9 @@ pub type Collector {
   repeated_orders: Int = 0,
   all_amounts: Money = 0,  // While this fits, so does each channel's total.
 }
+  claim every id, row in @orders {
+    row.order.id == id and row.order.returns.is_empty() and row.returned == 0
+  }
 
 pub fn Collector.new() -> Collector { Collector {} }
 
@@ -58,6 +61,19 @@ pub fn Collector.add_file(edit self, file: Str, text: Str) {
 
 // Every channel's export may list the same sale, so an order that's repeated exactly counts once.
 fn Collector.add_order(edit self, take row: OrderRow) {
+  require row.order.returns.is_empty(), row.returned == 0
+
+  // A new order is kept, and no other is changed.
+  claim if succeeds {
+    @orders.get(old row.order.id) is some(kept)
+      and kept.order == old row.order
+      and kept.customer == old row.customer
+  }
+
+  claim every id: Text {
+    if id != old row.order.id or (old @orders).has(id) { @orders.get(id) == (old @orders).get(id) }
+  }
+
   if @orders.get(row.order.id) is some(earlier) {
     if earlier.customer != row.customer or earlier.order != row.order {
       problem = "order {row.order.id} has another time, customer or amount at {earlier.place}"
@@ -83,18 +99,8 @@ fn Collector.count_amount(edit self, amount: Money, place: Place) {
 }
 
 pub fn Collector.finish(take self) -> History {
-  var returns = take @returns, orders = take @orders, contacts = take @contacts
-  returns.sort_by(row => (row.refund.at, row.order_id[..], row.refund.amount))
-  refuse_repeats(returns)
-
-  var stray_returns = List<ReturnRow>()
-  for row in take returns {
-    if edit orders.get(row.order_id) is some(sold) {
-      sold.add_return(row)
-    } else {
-      stray_returns.push(row)
-    }
-  }
+  var orders = take @orders, contacts = take @contacts
+  stray_returns = match_returns(edit orders, take @returns)
 
   var orders_by_customer = Map<Text, List<Order>>()
   for _, row in orders {
@@ -111,6 +117,63 @@ pub fn Collector.finish(take self) -> History {
   }
 
   History { customers, stray_returns, repeated_rows }
+}
+
+// Gives each return to its order, oldest first, and returns those whose order isn't there.
+fn match_returns(edit orders: Map<Text, OrderRow>, take rows: List<ReturnRow>) -> List<ReturnRow> {
+  proved require every _, row in orders { row.order.returns.is_empty() and row.returned == 0 }
+
+  // Only the returns change, and each order gets its own, which are within its value.
+  claim orders.keys() == (old orders).keys()
+  claim every id, row in orders {
+    row.customer == (old orders)[id].customer
+      and row.order == Order { ..(old orders)[id].order, returns: row.order.returns }
+  }
+
+  claim if succeeds {
+    every id, row in orders {
+      cents_of(row.order.returns) == cents_for(id, old rows)
+        and cents_of(row.order.returns) <= row.order.amount.units
+    }
+  }
+
+  // The rest are set aside, and only those.
+  claim if succeeds {
+    is_permutation(result, (old rows).filter(row => not (old orders).has(row.order_id)))
+  }
+
+  rows.sort_by(row => (row.refund.at, row.order_id[..], row.refund.amount))
+  refuse_repeats(rows)
+
+  var strays = List<ReturnRow>()
+  for done, row in rows {
+    invariant orders.keys() == (old orders).keys()
+    invariant every id, each in orders {
+      each.customer == (old orders)[id].customer
+        and each.order == Order { ..(old orders)[id].order, returns: each.order.returns }
+    }
+
+    invariant every id, each in orders {
+      each.returned.units == cents_of(each.order.returns) == cents_for(id, rows[..done])
+        and each.returned <= each.order.amount
+    }
+
+    invariant strays == rows[..done].filter(each => not (old orders).has(each.order_id))
+
+    if edit orders.get(row.order_id) is some(sold) {
+      sold.add_return(row)
+    } else {
+      strays.push(row)
+    }
+  }
+
+  proof permutation_filter(rows, old rows, row => not (old orders).has(row.order_id))
+  strays
+}
+
+// The cents that these rows return from one order.
+spec fn cents_for(order_id: Text, rows: [ReturnRow]) -> Int {
+  rows.sum(row => if row.order_id == order_id { row.refund.amount.units } else { 0 })
 }
 
 // Two equal rows may be one return that was exported twice, or two items that had the same price.
