@@ -14,9 +14,20 @@ pub data Order {
 
 pub spec fn cents_of(refunds: [Return]) -> Int { refunds.sum(refund => refund.amount.units) }
 
-pub spec fn cents_ordered(orders: [Order]) -> Int { orders.sum(order => order.amount.units) }
+// What the report adds up about orders, so that one claim can cover all three.
+pub type Figure = order_count | cents_ordered | cents_returned
 
-pub spec fn cents_returned(orders: [Order]) -> Int { orders.sum(order => cents_of(order.returns)) }
+pub spec fn Order.figure(self, figure: Figure) -> Int {
+  match figure {
+    :order_count => 1
+    :cents_ordered => @amount.units
+    :cents_returned => cents_of(@returns)
+  }
+}
+
+pub spec fn total_of(orders: [Order], figure: Figure) -> Int {
+  orders.sum(order => order.figure(figure))
+}
 
 pub fn Order.returned(self) -> Money {
   claim result.units == cents_of(@returns)

@@ -4,7 +4,7 @@ import ./customer { Customer }
 import ./disputes { Routes }
 import ./history { History }
 import ./methods { Method }
-import ./orders { Money, Order, cents_ordered, cents_returned }
+import ./orders { Figure, Money, Order, total_of }
 import ./policy { Policy }
 import ./road { Verdict }
 import ./totals { Totals }
@@ -20,9 +20,9 @@ pub data Summary {
 pub fn summarize(history: History, policy: Policy) -> Summary {
   // Each order is counted once, and so is each return.
   spec customers = history.customers.values()
-  claim result.totals.order_count == customers.sum(each => each.orders.size)
-  claim result.totals.ordered.units == customers.sum(each => cents_ordered(each.orders))
-  claim result.totals.returned.units == customers.sum(each => cents_returned(each.orders))
+  claim every figure: Figure {
+    result.totals.figure(figure) == customers.sum(each => total_of(each.orders, figure))
+  }
 
   // A channel's credit is its own shares of all the orders, and nothing else.
   claim every channel: Text, method: Method {
@@ -34,14 +34,12 @@ pub fn summarize(history: History, policy: Policy) -> Summary {
 
   var summary = Summary {}
   for _, customer in history.customers {
-    invariant summary.totals.order_count + _rest.entry_list().sum(each => each.value.orders.size)
-      == customers.sum(each => each.orders.size)
-    invariant summary.totals.ordered.units
-        + _rest.entry_list().sum(each => cents_ordered(each.value.orders))
-      == customers.sum(each => cents_ordered(each.orders))
-    invariant summary.totals.returned.units
-        + _rest.entry_list().sum(each => cents_returned(each.value.orders))
-      == customers.sum(each => cents_returned(each.orders))
+    invariant every figure: Figure {
+      summary.totals.figure(figure)
+          + _rest.entry_list().sum(each => total_of(each.value.orders, figure))
+        == customers.sum(each => total_of(each.orders, figure))
+    }
+
     invariant every channel: Text, method: Method {
       summary.totals.earned(channel, method)
           + _rest.entry_list().sum(each => earned_from(each.value, channel, method, policy))
@@ -71,9 +69,10 @@ spec fn kept_from(customer: Customer, channel: Text, method: Method, policy: Pol
 }
 
 fn Summary.add_orders(edit self, customer: Customer, policy: Policy) {
-  claim @totals.order_count == old @totals.order_count + customer.orders.size
-  claim @totals.ordered.units == old @totals.ordered.units + cents_ordered(customer.orders)
-  claim @totals.returned.units == old @totals.returned.units + cents_returned(customer.orders)
+  claim every figure: Figure {
+    @totals.figure(figure) == (old @totals).figure(figure) + total_of(customer.orders, figure)
+  }
+
   claim every channel: Text, method: Method {
     @totals.earned(channel, method)
         == (old @totals).earned(channel, method) + earned_from(customer, channel, method, policy)
@@ -82,6 +81,11 @@ fn Summary.add_orders(edit self, customer: Customer, policy: Policy) {
   }
 
   for done, order in customer.orders {
+    invariant every figure: Figure {
+      @totals.figure(figure)
+        == (old @totals).figure(figure) + total_of(customer.orders[..done], figure)
+    }
+
     invariant every each in customer.orders[..done] { customer.shares_of(each, policy) returns _ }
     invariant every channel: Text, method: Method {
       @totals.earned(channel, method)

@@ -1,7 +1,7 @@
 // Adds up the shares of many orders by channel.
 import ./credit { Share, earned_by, is_balanced, kept_by }
 import ./methods { ByMethod, Method }
-import ./orders { Money, Order, cents_of }
+import ./orders { Figure, Money, Order, cents_of }
 
 pub data Credit { earned: ByMethod = ByMethod {}, kept: ByMethod = ByMethod {} }
 
@@ -24,6 +24,14 @@ pub type Totals {
       0 <= credit.kept.under(method) <= credit.earned.under(method)
     }
   }
+
+pub spec fn Totals.figure(self, figure: Figure) -> Int {
+  match figure {
+    :order_count => @order_count
+    :cents_ordered => @ordered.units
+    :cents_returned => @returned.units
+  }
+}
 
 // The cents that a channel has earned, and those that it has kept.
 pub spec fn Totals.earned(self, channel: Text, method: Method) -> Int {
