@@ -3,7 +3,7 @@ import ./contacts { Contact }
 import ./customer { Customer }
 import ./display
 import ./events { BadInput, Place }
-import ./orders { Money, Order, Return, cents_of }
+import ./orders { Figure, Money, Order, Return, cents_of, total_of }
 
 pub data History {
   customers: Map<Text, Customer>,
@@ -99,24 +99,147 @@ fn Collector.count_amount(edit self, amount: Money, place: Place) {
 }
 
 pub fn Collector.finish(take self) -> History {
-  var orders = take @orders, contacts = take @contacts
+  // Each order is there once, under its own buyer and with its own returns.
+  claim if succeeds {
+    result.total(:order_count) == (old @orders).size
+      and result.total(:cents_ordered) == (old @orders).values().sum(row => row.order.amount.units)
+  }
+
+  claim if succeeds {
+    every id, row in old @orders {
+      result.customers.get(row.customer) is some(buyer) and any order in buyer.orders {
+        order.id == id
+          and order.at == row.order.at
+          and order.amount == row.order.amount
+          and cents_of(order.returns) == cents_for(id, old @returns)
+      }
+    }
+  }
+
+  claim if succeeds {
+    is_permutation(
+      result.stray_returns,
+      (old @returns).filter(row => not (old @orders).has(row.order_id)),
+    )
+  }
+
+  // Each customer has all of their own contacts, and nobody else's.
+  claim if succeeds {
+    every id, _ in old @contacts { result.customers.has(id) }
+  }
+
+  claim if succeeds {
+    every id, customer in result.customers {
+      every contact: Contact {
+        customer.contacts.has(contact) == is_listed(old @contacts, id, contact)
+      }
+    }
+  }
+
+  var orders = take @orders, repeated_rows = @repeated_orders
   stray_returns = match_returns(edit orders, take @returns)
-
-  var orders_by_customer = Map<Text, List<Order>>()
-  for _, row in orders {
-    orders_by_customer.get_or_insert(row.customer, []).push(row.order)
-    if not contacts.has(row.customer) { contacts[row.customer] = [] }
-  }
-
-  var customers = Map<Text, Customer>(), repeated_rows = @repeated_orders
-  for id, theirs in take contacts {
-    rows = theirs.size
-    customer = Customer(theirs, orders_by_customer.swap_remove(id) else [])
-    repeated_rows += rows - customer.contacts.size
-    customers[id] = customer
-  }
-
+  for _, theirs in @contacts { repeated_rows += theirs.size }
+  customers = gather(take @contacts, group_by_buyer(orders))
+  for _, customer in customers { repeated_rows -= customer.contacts.size }
   History { customers, stray_returns, repeated_rows }
+}
+
+spec fn History.total(self, figure: Figure) -> Int {
+  @customers.values().sum(customer => total_of(customer.orders, figure))
+}
+
+spec fn is_listed(contacts: Map<Text, List<Contact>>, id: Text, contact: Contact) -> Bool {
+  contacts.get(id) is some(theirs) and theirs.has(contact)
+}
+
+fn group_by_buyer(orders: Map<Text, OrderRow>) -> Map<Text, List<Order>> {
+  claim every figure: Figure {
+    result.values().sum(each => total_of(each, figure))
+      == orders.values().sum(row => row.order.figure(figure))
+  }
+
+  claim every _, row in orders {
+    result.get(row.customer) is some(theirs) and theirs.has(row.order)
+  }
+
+  var by_buyer = Map<Text, List<Order>>()
+  for _, row in orders {
+    invariant every figure: Figure {
+      by_buyer.values().sum(each => total_of(each, figure))
+          + _rest.entry_list().sum(each => each.value.order.figure(figure))
+        == orders.values().sum(each => each.order.figure(figure))
+    }
+
+    invariant every id, each in orders {
+      _rest.has(id) or (by_buyer.get(each.customer) is some(theirs) and theirs.has(each.order))
+    }
+
+    by_buyer.get_or_insert(row.customer, []).push(row.order)
+  }
+
+  by_buyer
+}
+
+// Empties both maps as it goes, so that a large input isn't held twice.
+fn gather(
+  take contacts: Map<Text, List<Contact>>,
+  take orders: Map<Text, List<Order>>,
+) -> Map<Text, Customer> {
+  claim every figure: Figure {
+    result.values().sum(each => total_of(each.orders, figure))
+      == (old orders).values().sum(each => total_of(each, figure))
+  }
+
+  claim every id, theirs in old orders {
+    result.get(id) is some(customer) and is_permutation(customer.orders, theirs)
+  }
+
+  claim every id, customer in result {
+    every contact: Contact {
+      customer.contacts.has(contact) == is_listed(old contacts, id, contact)
+    }
+  }
+
+  claim every id, _ in old contacts { result.has(id) }
+
+  var customers = Map<Text, Customer>()
+  while not (contacts.is_empty() and orders.is_empty()) {
+    invariant every other: Text {
+      if customers.has(other) {
+        not contacts.has(other) and not orders.has(other)
+      } else {
+        contacts.get(other) == (old contacts).get(other)
+          and orders.get(other) == (old orders).get(other)
+      }
+    }
+
+    invariant every figure: Figure {
+      customers.values().sum(each => total_of(each.orders, figure))
+          + orders.values().sum(each => total_of(each, figure))
+        == (old orders).values().sum(each => total_of(each, figure))
+    }
+
+    invariant every other, each in customers {
+      if (old orders).get(other) is some(given) { is_permutation(each.orders, given) }
+    }
+
+    invariant every other, each in customers {
+      every contact: Contact {
+        each.contacts.has(contact) == is_listed(old contacts, other, contact)
+      }
+    }
+
+    id = Text(
+      if contacts.is_empty() {
+        orders.key_at(orders.size - 1)
+      } else {
+        contacts.key_at(contacts.size - 1)
+      }
+    )
+    customers[id] = Customer(contacts.swap_remove(id) else [], orders.swap_remove(id) else [])
+  }
+
+  customers
 }
 
 // Gives each return to its order, oldest first, and returns those whose order isn't there.
