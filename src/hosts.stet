@@ -21,10 +21,22 @@ fn authority_of(address: Str) -> Str {
   address[..address.find_in(authority_ends) else address.size]
 }
 
-// Returns whether the host is one of the domains, or a subdomain of one.
+// Whether the host is the domain itself, or ends with a dot and then the domain.
+pub spec fn belongs_to(host: [u8], domain: [u8]) -> Bool {
+  start = host.size - domain.size
+  start >= 0 and host[start..] == domain and (start == 0 or host[start - 1] == '.')
+}
+
 pub fn is_under(host: Str, domains: Set<Text>) -> Bool {
+  claim result == any domain in domains { belongs_to(host, domain) }
+
   var rest = host
   while not domains.has(rest) {
+    invariant belongs_to(host, rest)
+    invariant every domain in domains {
+      if belongs_to(host, domain) { domain.size <= rest.size }
+    }
+
     (_, some(parent)) = rest.cut('.') else return false
     rest = parent
   }
