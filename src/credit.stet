@@ -137,6 +137,13 @@ fn take_back(held: [Money], amount: Amount) -> List<Money> {
   claim result.sum(share => share.units) == held.sum(share => share.units) - amount.units
   claim every i in 0..held.size { 0 <= result[i] <= held[i] }
 
+  // Each share gives up its exact proportion of the amount, give or take less than a cent.
+  spec whole = held.sum(share => share.units)
+  claim every i in 0..held.size {
+    whole == 0
+      or -whole < (held[i].units - result[i].units) * whole - held[i].units * amount.units < whole
+  }
+
   if amount == 0 { return copy held }
   taken = Money(amount).split_by_weights(held.map(share => share.units))
     else panic("no more is returned than is held")
