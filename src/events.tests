@@ -34,7 +34,17 @@ test "columns are found by name, in a file as a spreadsheet saves it" {
 }
 
 test "an empty row is skipped, even if it has its commas" {
-  expect read_all("{header}\n,,,,,,\n") == []
+  expect read_all("{header}\n,,,,,,\n , ,,,,,\n") == []
+}
+
+test "names ignore the spaces around them, and channels ignore case in any alphabet" {
+  text = " time , type ,customer,channel\n1970-01-02T00:00:00Z,click,\u{a0}Ann ,ÉTÉ\u{a0}"
+  expect read_all(text) == [:contacted("Ann", click("été", day(1)))]
+}
+
+test "times are read to the microsecond" {
+  expect read_all("{header}1970-01-02T00:00:00.000001999Z,click,Ann,a,,,")
+    == [:contacted("Ann", click("a", day(1) + 1us))]
 }
 
 test "a row that can't be understood is refused, with its line" {
@@ -46,6 +56,11 @@ test "a row that can't be understood is refused, with its line" {
     ("2026-03-01T09:30:00Z,view,Ann, ,,,", "this row has no channel"),
     ("2026-03-01T09:30:00Z,view,Ann,(No contact),,,", "a channel can't be named (no contact)"),
     ("2026-03-01T09:30:00Z,order,Ann,,,,5", "this row has no order"),
+    ("2026-03-01T09:30:00Z,order,,,,A,5", "this row has no customer"),
+    (",order,Ann,,,A,5", "this row has no time"),
+    ("2026-03-01T09:30:00Z,,Ann,,,A,5", "this row has no type"),
+    ("2026-03-01T09:30:00Z,order,Ann,,,A,1,200.00", "a row has a different number of cells"),
+    ("2026-03-01T09:30:00Z,return,,,,,5", "this row has no order"),
     ("2026-03-01T09:30:00Z,return,,,,A,", "this row has no amount"),
     ("2026-03-01T09:30:00Z,order,Ann,,,A,5.001", `"5.001" isn't an amount in whole cents`),
     ("2026-03-01T09:30:00Z,return,,,,A,-5", "the amount -5 is negative"),
@@ -56,6 +71,11 @@ test "a row that can't be understood is refused, with its line" {
 }
 
 test "a file with no header is refused" {
-  expect problem_in(each("", "2026-03-01T09:30:00Z,click,Ann,a\n"))
-    == "in.csv:1: the first row has to name the columns, including time and type"
+  expect problem_in(
+    each("", "time,customer\n", "type,customer\n", "2026-03-01T09:30:00Z,click,Ann,a\n")
+  ) == "in.csv:1: the first row has to name the columns, including time and type"
+}
+
+test "both spellings of referrer in one file are refused, since either may hold a payment page" {
+  expect problem_in("time,type,referrer,referer\n") == "in.csv:1: two columns have the same name"
 }

@@ -73,3 +73,27 @@ test "a repeated return is refused, whatever lies between its two rows" {
   expect problem_in([order_a, "return,{day(7)},,A,1,\n{between}\nreturn,{day(7)},,A,1,"])
     .starts_with("2.csv:4: this repeats the return at 2.csv:2.")
 }
+
+test "returns count toward the limit on amounts, and a repeated order doesn't" {
+  largest = "order,{day(5)},bo,B,92233720368547758.07,"
+  expect problem_in([largest, largest]) == "no problem"
+  expect problem_in([largest, "return,{day(7)},,C,0.01,"])
+    == "2.csv:2: the amounts are too large to add up"
+}
+
+test "ids that differ in case are different customers and orders" {
+  history = history_of([order_a, "click,{day(1)},Ann,,,search\nreturn,{day(7)},,a,1,"])
+  expect history.customers["ann"].contacts == [] and history.customers["Ann"].orders == []
+  expect history.stray_returns.size == 1
+}
+
+test "the warnings count every row that was left out" {
+  expect history_of([order_a, order_a]).warnings()
+    == ["left out 1 row that repeated a contact or an order"]
+
+  strays = "return,{day(9)},,B,3,\nreturn,{day(8)},,C,4,"
+  expect history_of([order_a, order_a, order_a, strays]).warnings() == [
+    "left out 2 rows that repeated a contact or an order",
+    "left out 2 returns, worth 7.00, with no order in the input. The first is of order C, at 4.csv:3",
+  ]
+}

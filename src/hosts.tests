@@ -7,6 +7,9 @@ test "a host is found however its address is spelled" {
     "https://paypal.com",
     "HTTPS://ann:secret@paypal.com:8443/pay?note=thank you#top",
     "https://paypal.com?back=ann@shop.example",
+    "https://paypal.com#done",
+    `https://paypal.com\pay`,
+    "https://ann@shop.example@paypal.com/",
     "paypal.com/pay?back=https://shop.example/",
   )
 

@@ -43,3 +43,13 @@ test "a mistake in the rules is refused" {
 
   expect problem_in(source).contains(problem)
 }
+
+test "the rules spell a channel or a host as the events do" {
+  parsed = parse(
+    `{"channels": {" ÉTÉ ": {"limit": "2h"}}, "payment_hosts": ["3d-secure.example"], "not_payment_hosts": ["Klarna.com"]}`
+  )
+
+  expect parsed.limits_of("été").usual == 2h
+  expect parsed.payment_hosts.has("3d-secure.example")
+    and not parsed.payment_hosts.has("klarna.com")
+}
