@@ -29,6 +29,12 @@ test "weight fades smoothly between half-lives" {
   expect earnings(share_out(order_of(1000), none, contacts, Policy {}), :fading) == "414.21 585.79"
 }
 
+test "fading weights are fine enough to share a very large order to the cent" {
+  contacts = [click("a", day(9)), click("b", day(12) + 12h)]  // a gets √2 - 1 of it.
+  expect earnings(share_out(order_of(100_000_000_000), none, contacts, Policy {}), :fading)
+    == "41421356237.31 58578643762.69"
+}
+
 test "a cent that's left over goes to the earliest of equal contacts" {
   contacts = [click("a", day(9)), click("b", day(9)), click("c", day(9))]
   expect earnings(share_out(order_of(1), none, contacts, Policy {}), :fading) == "0.34 0.33 0.33"

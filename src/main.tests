@@ -137,3 +137,81 @@ test "all of an order's returns are listed, oldest first" with scenarios {
       == ["Returned 0.01 at 2026-03-24T00:00:00Z", "Returned 0.02 at 2026-03-25T00:00:00Z"]
   })
 }
+
+fn has_row(output: Str, words: Str) -> Bool {
+  output.lines().any(line => line.words().list().join(" ") == words)
+}
+
+test "both commands use the rules' half-life and payment hosts" with scenarios {
+  with_example(() => {
+    write_file("own.json", `{"half_life": "1d", "payment_hosts": ["bank.example"]}`)
+    rows = """
+      time,type,customer,channel,order,amount
+      2026-03-01T00:00:00Z,click,ann,social,,
+      2026-03-02T00:00:00Z,click,ann,search,,
+      2026-03-03T00:00:00Z,click,ann,bank.example,,
+      2026-03-03T00:00:00Z,order,ann,,A,9.00
+      """
+
+    write_file("in.csv", rows)
+    expect has_row(
+      run_command("report --rules own.json in.csv").stdout,
+      "search 30d 9.00 0.00 9.00 6.00",
+    )
+    expect has_row(
+      run_command("order A --rules own.json in.csv").stdout,
+      "2026-03-02T00:00:00Z click search 0.00 9.00 6.00",
+    )
+  })
+}
+
+// One order, with a contact from each channel a day apart.
+fn sale_rows(id: Str, amount: Str, channels: [Str]) -> Text {
+  var rows = "2026-03-20T00:00:00Z,order,{id},,{id},{amount}\n"
+  for index, channel in channels {
+    rows.add("2026-03-1{index}T00:00:00Z,click,{id},{channel},,\n")
+  }
+
+  rows
+}
+
+fn write_sales(rows: Str) {
+  write_file("in.csv", "time,type,customer,channel,order,amount\n{rows}")
+}
+
+test "five disputed paths are listed unless more are asked for" with scenarios {
+  with_example(() => {
+    write_sales(["a", "b", "c", "d", "e", "f"].map(id => sale_rows(id, "1", [id, "z"])).join(""))
+    expect run_command("report in.csv").stdout.count(" in dispute") == 5
+    expect run_command("report --paths 6 in.csv").stdout.count(" in dispute") == 6
+  })
+}
+
+test "an order is only found by its exact id" with scenarios {
+  with_example(() => {
+    write_sales(sale_rows("A1", "1", []))
+    for id in ["A", "a1"] {
+      expect run_command("order {id} in.csv")
+        == CommandResult { exit_code: 1, stderr: "road: there's no order {id} in the input\n" }
+    }
+  })
+}
+
+test "the largest amount is shared out, though the channels would claim twice that" with scenarios {
+  with_example(() => {
+    write_sales(sale_rows("A", "92233720368547758.07", ["a", "b"]))
+    all = "92,233,720,368,547,758.07"
+    expect has_row(
+      run_command("report in.csv").stdout,
+      "Total 184,467,440,737,095,516.14 {all} {all} {all}",
+    )
+  })
+}
+
+test "names in the input can't send control characters to the terminal" with scenarios {
+  with_example(() => {
+    write_sales(sale_rows("A\u{1b}", "1", ["a\u{1b}", "b"]))
+    shown = run_command(each("report in.csv", "order A\u{1b} in.csv"))
+    expect shown.exit_code == 0 and not shown.stdout.contains("\u{1b}")
+  })
+}

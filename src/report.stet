@@ -112,6 +112,9 @@ fn route_text(route: Route) -> Text {
   "{start} > ({hidden.with_commas()} more) > {route.last_items(steps_at_each_end).join(" > ")}"
 }
 
+expect route_text("a b c d e f g h i".words().map(word => Text(word)))
+  == "a > b > c > d > e > f > g > h > i"
+
 expect route_text("a b c d e f g h i j".words().map(word => Text(word)))
   == "a > b > c > d > (2 more) > g > h > i > j"
 
