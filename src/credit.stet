@@ -77,8 +77,10 @@ pub fn share_out(
   proof column_total(shares, last, share => share.earned.under(:last).units)
   proof column_total(shares, fading, share => share.earned.under(:fading).units)
   proof column_total(shares, first_kept, share => share.kept.under(:first).units)
-  proof column_total(shares, last_kept, share => share.kept.under(:last).units)
+  proof column_total(shares, last_kept, share => share.kept.under(:last).units)      // The fifth.
   proof column_total(shares, fading_kept, share => share.kept.under(:fading).units)  // The sixth.
+
+  // So each method's shares balance.
   prove is_balanced(shares, order, :first)
   prove is_balanced(shares, order, :last)
   prove is_balanced(shares, order, :fading)
