@@ -13,6 +13,9 @@ pub table Method | title: Str {
 pub data ByMethod { first: Money = 0, last: Money = 0, fading: Money = 0 }
 
 pub fn ByMethod.under(self, method: Method) -> Money {
+  // The claims about money all read it through this, so a slip here would change them too.
+  claim result == [@first, @last, @fading][Int(method)]
+
   match method {
     :first => @first
     :last => @last

@@ -98,4 +98,10 @@ pub fn Totals.add(edit self, order: Order, shares: [Share]) {
   }
 }
 
-pub fn Totals.net(self) -> Money { @ordered - @returned }
+pub fn Totals.net(self) -> Money {
+  claim every method: Method {
+    result.units == @channels.values().sum(credit => credit.kept.under(method).units)
+  }
+
+  @ordered - @returned
+}
