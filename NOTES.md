@@ -10,6 +10,8 @@
 - **Is there more than one currency?** We assume not, and add up the amounts as they're written.
 - **Are two returns with the same order, time and amount one return or two?** Either guess could
   misstate revenue, so we refuse the input and name both rows.
+- **Do exports name a channel with more than its host, as in `paypal.com / referral` or a whole
+  URL?** We assume not. Such a contact earns credit unless its referrer is a payment page.
 
 ## Rules that must always hold
 1. Under every method, an order's shares add up to its value, to the cent.
@@ -23,18 +25,19 @@
 
 ## Other rules
 - A contact at the very instant of the order counts, and so does one exactly at its time limit.
+- Times are read to the microsecond, and any further digits are dropped.
 - A contact comes from a payment page if its referrer, or its channel's name, is a payment host or a
   subdomain of one.
 - Shares are rounded down for each contact. The cents left over go to the contacts that lost most by
   that, and to the earlier of two that lost the same.
-- Returns have no time limit. They're applied oldest first, each in proportion to what the order's
-  shares still hold.
+- Returns have no time limit. They're applied oldest first, or smallest first at the same instant,
+  each in proportion to what the order's shares still hold.
 - Channels, types and column names ignore case, and `referer` is taken for `referrer`. Customer and
   order ids have to match exactly, apart from spaces around them.
-- Contacts at the same instant go view, email, click, and then by channel name.
+- Contacts at the same instant go view, email, click, and then by channel name and referrer.
 - One customer's orders at the same instant are one purchase, and share a path.
-- A contact or an order that's repeated exactly counts once. One order id with two different times,
-  customers or amounts is refused.
+- A contact or an order that's repeated exactly counts once, and only a referrer's host is compared.
+  One order id with two different times, customers or amounts is refused.
 - A return is refused if it's earlier than its order, or more than is left of it. Its customer
   column is ignored, since gifts are returned too.
 - A return of an order that isn't in the input takes nothing back, and is reported.

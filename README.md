@@ -68,23 +68,42 @@ optional, and lengths of time are written as `"30d"`, `"12h"` or `"1d12h"`.
 
 ## What's proved, and what's tested
 
-These are proved for any customer's contacts and orders, and any rules:
+The proofs start once the rules have been read, and each row has been read and filed under its
+customer's or its order's id. They stop at the figures that the report is printed from, and hold for
+any input that isn't refused.
 
-- Under every method, an order's shares add up to its value to the cent, and none is negative.
-- A contact earns nothing from an order if it came after it, is beyond its time limit, or came at or
+**From events to customers**
+- Each order is kept once, under its own buyer. Each customer has all of their own contacts, once
+  each, and nobody else's.
+- An order's returns add up to the return rows that name it, and to no more than its value. A return
+  is set aside only if its order isn't in the input.
+
+**For one order**
+- Under every method, its shares add up to its value to the cent, and none is negative.
+- A contact earns nothing from it if it came after it, is beyond its time limit, or came at or
   before the time of an earlier order by that customer.
-- A contact that's recognized as coming from a payment page earns nothing. Recognizing one is only
-  tested.
-- Every other contact of that customer is on the order's path. First contact gives everything to the
-  start of the path, and last contact to its end.
-- An order's returns take back exactly their amount, and never more from a share than it received.
-- Under every method, the channels' totals add up to the orders that were added to them, less their
-  returns.
+- A contact earns nothing if its referrer's host or its channel's name is a listed payment host, or
+  a subdomain of one. Finding the host in an address, and what's on the list, are only tested.
+- Every other contact of that customer is on its path, oldest first. First contact gives everything
+  to the earliest of them, and last contact to the latest. Which of several at the same instant
+  that is, is only tested.
+- Its returns take back exactly their amount, and never more from a share than it received.
+- Splitting one return takes from each share in proportion to what it holds, to within a cent.
 
-These are only tested: reading the files and the rules, matching events to customers and orders,
-that a path is oldest first, the sizes of the fading weights, that returns are split in proportion,
-that every order is counted once and each share under its own channel, that the order of rows
-doesn't matter, "Would claim", the ranking of disputed paths, and the printing. Each channel's
-credit is compared, to the cent, with an independent model's on generated histories.
+**For the report's figures**
+- Each order and each of its returns is counted once.
+- Under every method, a channel's credit is the sum of its own shares of all the orders, both before
+  and after returns. So a return only takes from the channels that received its order.
+- A channel keeps between nothing and what it earned, and what the channels keep adds up to the net
+  revenue.
+- A contact is judged to be "on a path" just when it's on some order's path, and to have "no order
+  after" it just when there's none at its time or later and it isn't from a payment page. Adding up
+  those counts is only tested.
 
-That an order's returns don't exceed its value is checked on every run.
+These are only tested: reading the files and the rules, that valid input is accepted and wrong input
+refused, the sizes of the fading weights, who gets a cent that's left over, that returns are applied
+oldest first, that the order of rows and files doesn't matter, "Would claim", the disputed paths,
+and the printing. Every word and figure that `report` and `order` print is compared with an
+independent model's, on small generated histories with generated rules, half-lives and times.
+
+An order's returns are also checked against its value on every run, just before it's shared out.
