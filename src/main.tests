@@ -92,7 +92,7 @@ test "a reader that goes away ends the tool with 141" with scenarios {
   })
 }
 
-test "damaged input gives a report or is refused" (position: u16, new_byte: u8?) {
+fn expect_report_or_refusal(position: u16, new_byte: u8?) {
   var input = copy example_orders.bytes
   index = Int(position) % input.size
   if new_byte is some(byte) { input[index] = byte } else { input.truncate(index) }
@@ -100,10 +100,19 @@ test "damaged input gives a report or is refused" (position: u16, new_byte: u8?)
     var collector = Collector()
     collector.add_file("contacts.csv", example_contacts)
     collector.add_file("orders.csv", input.utf8_lossy())
-    expect report.render(summary.summarize(collector.finish(), Policy {}), Policy {}, 5) != ""
+    history = collector.finish()  // Inside the expect, its refusal wouldn't reach the catch.
+    expect report.render(summary.summarize(history, Policy {}), Policy {}, 5) != ""
   } catch BadInput(bad) {
     expect bad.place.file == "orders.csv"
   }
+}
+
+test "damaged input gives a report or is refused" (position: u16, new_byte: u8?) {
+  expect_report_or_refusal(position, new_byte)
+}
+
+test "damage that moves an order after its return is handled too" {
+  expect_report_or_refusal(38, '5')
 }
 
 // Both returns are too small for the older contact to lose a cent of its fading-weight share.
