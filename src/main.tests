@@ -224,3 +224,29 @@ test "names in the input can't send control characters to the terminal" with sce
     expect shown.exit_code == 0 and not shown.stdout.contains("\u{1b}")
   })
 }
+
+// Returns why a click just before an order earned nothing from it, or else its last figure.
+fn fate_of_click(channel: Str, referrer: Str) -> Text {
+  rows = """
+    time,type,customer,channel,referrer,order,amount
+    2026-03-02T00:00:00Z,click,ann,{channel},{referrer},,
+    2026-03-03T00:00:00Z,order,ann,,,A,9.00
+    """
+
+  write_file("in.csv", rows)
+  run_command("order A in.csv").stdout.lines()[3].split_text("  ").last() else ""
+}
+
+test "a payment page earns nothing when it's written with more than its host" with scenarios {
+  with_example(() => {
+    expect fate_of_click("paypal.com / referral", "") == "from a payment page"
+    expect fate_of_click("https://www.paypal.com/checkoutnow", "") == "from a payment page"
+    expect fate_of_click("referral", "paypal.com / referral") == "from a payment page"
+  })
+}
+
+test "a page about a payment provider sends real buyers" with scenarios {
+  with_example(() => {
+    expect fate_of_click("https://reviews.example/of/www.klarna.com", "").trim() == "9.00"
+  })
+}
