@@ -69,7 +69,7 @@ pub fn make_world(edit rng: random.Rng, timing: Timing) -> World {
   World { settings, touches, sales }
 }
 
-fn pick<T: Copy>(edit rng: random.Rng, choices: [T]) -> T { choices[rng.below(choices.size)] }
+pub fn pick<T: Copy>(edit rng: random.Rng, choices: [T]) -> T { choices[rng.below(choices.size)] }
 
 fn make_time(edit rng: random.Rng, step: Int, timing: Timing) -> Int {
   start = rng.below(12) * step
