@@ -10,8 +10,8 @@
 - **Is there more than one currency?** We assume not, and add up the amounts as they're written.
 - **Are two returns with the same order, time and amount one return or two?** Either guess could
   misstate revenue, so we refuse the input and name both rows.
-- **Do exports name a channel with more than its host, as in `paypal.com / referral` or a whole
-  URL?** We assume not. Such a contact earns credit unless its referrer is a payment page.
+- **Is a channel that names a payment host ever real advertising, as `display / klarna.com` may
+  be?** We assume not, so it earns nothing unless that host is in `not_payment_hosts`.
 
 ## Rules that must always hold
 1. Under every method, an order's shares add up to its value, to the cent.
@@ -26,8 +26,9 @@
 ## Other rules
 - A contact at the very instant of the order counts, and so does one exactly at its time limit.
 - Times are read to the microsecond, and any further digits are dropped.
-- A contact comes from a payment page if its referrer, or its channel's name, is a payment host or a
-  subdomain of one.
+- A contact comes from a payment page if the first host in its referrer, or in its channel's name,
+  is a payment host or a subdomain of one. That covers a whole URL, `paypal.com / referral` and
+  `Referral: paypal.com`, but not `blog.example/?from=paypal.com`.
 - Shares are rounded down for each contact. The cents left over go to the contacts that lost most by
   that, and to the earlier of two that lost the same.
 - Returns have no time limit. They're applied oldest first, or smallest first at the same instant,

@@ -82,8 +82,8 @@ any input that isn't refused.
 - Under every method, its shares add up to its value to the cent, and none is negative.
 - A contact earns nothing from it if it came after it, is beyond its time limit, or came at or
   before the time of an earlier order by that customer.
-- A contact earns nothing if its referrer's host or its channel's name is a listed payment host, or
-  a subdomain of one. Finding the host in an address, and what's on the list, are only tested.
+- A contact earns nothing if the host in its referrer or in its channel's name is a listed payment
+  host, or a subdomain of one. Finding that host, and what's on the list, are only tested.
 - Every other contact of that customer is on its path, oldest first. First contact gives everything
   to the earliest of them, and last contact to the latest. Which of several at the same instant
   that is, is only tested.

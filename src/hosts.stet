@@ -1,25 +1,32 @@
 // Host names, for recognizing a referral from a payment page.
+import unicode
 
-// Returns the host in a web address, in lower case. The address may be a bare host.
+// Returns the host in a web address, in lower case. The address may be a bare host, and may have a
+// label around it, as in "paypal.com / referral" or "Referral: paypal.com".
 //
 // This doesn't use a strict URL parser, because exports are full of addresses that one would
 // refuse, and a stray space in the query mustn't hide a payment page.
 pub fn host_of(address: Str) -> Text {
-  var rest = address.trim_prefix("//")
-  if rest.cut_text("://") is (scheme, some(after)) and authority_of(scheme) == scheme {
-    rest = after
+  (before_at, after_at) = authority_in(address).cut_last('@')
+  with_port = after_at else before_at
+  host = with_port.split(':').first_where(part => part.has('.')) else with_port.cut(':').0
+  unicode.trim(host).trim_suffix(".").lower_ascii()
+}
+
+const query_starts = ascii_set("?#")
+const word_ends = ascii_set("?#/\\ \t,|>()[]")
+
+// With no scheme to mark where the address starts, it's taken to be the first word with a dot.
+fn authority_in(address: Str) -> Str {
+  if address.cut_text("://") is (scheme, some(after)) and up_to(word_ends, scheme) == scheme {
+    return up_to(word_ends, after)
   }
 
-  (before_at, after_at) = authority_of(rest).cut_last('@')
-  (host, _port) = (after_at else before_at).cut(':')
-  host.trim_suffix(".").lower_ascii()
+  words = up_to(query_starts, address).split_in(word_ends)
+  words.first_where(word => word.has('.')) else words[0]
 }
 
-const authority_ends = ascii_set("/\\?#")
-
-fn authority_of(address: Str) -> Str {
-  address[..address.find_in(authority_ends) else address.size]
-}
+fn up_to(ends: AsciiSet, text: Str) -> Str { text[..text.find_in(ends) else text.size] }
 
 // Whether the host is the domain itself, or ends with a dot and then the domain.
 pub spec fn belongs_to(host: [u8], domain: [u8]) -> Bool {

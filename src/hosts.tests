@@ -34,3 +34,7 @@ test "a domain covers its subdomains, and not names that only look like it" {
     expect not is_under(host, domains)
   }
 }
+
+// With no dot in the host, neither the path nor the query is mistaken for it.
+expect host_of("http://localhost/paypal.com") == "localhost"
+expect host_of("/cart?back=www.paypal.com") == ""
