@@ -79,3 +79,9 @@ test "a file with no header is refused" {
 test "both spellings of referrer in one file are refused, since either may hold a payment page" {
   expect problem_in("time,type,referrer,referer\n") == "in.csv:1: two columns have the same name"
 }
+
+test "a heading ignores the same spaces as a cell does" {
+  text = "time,type,customer,channel,Referrer\u{a0}\n1970-01-02T00:00:00Z,click,Ann,a,paypal.com"
+  expect read_all(text)
+    == [:contacted("Ann", Contact { ..click("a", day(1)), referrer: "paypal.com" })]
+}
