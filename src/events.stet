@@ -47,7 +47,7 @@ pub fn read_each<E>(file: Str, text: Str, handle: fn(take Event, Int) fails E) {
 
 // Many exports spell "referrer" as HTTP does, and ignoring that column would hide payment pages.
 fn column_name(heading: Str) -> Text {
-  name = heading.trim().lower_ascii()
+  name = unicode.name_key(heading)
   if name == "referer" { "referrer" } else { name }
 }
 
