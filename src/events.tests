@@ -85,3 +85,12 @@ test "a heading ignores the same spaces as a cell does" {
   expect read_all(text)
     == [:contacted("Ann", Contact { ..click("a", day(1)), referrer: "paypal.com" })]
 }
+
+test "unknown columns are ignored, even if they have the same name" {
+  text = "time,type,customer,channel,Note,Note\n1970-01-02T00:00:00Z,click,Ann,a,x,y"
+  expect read_all(text) == [:contacted("Ann", click("a", day(1)))]
+}
+
+test "an empty row is skipped, whatever its length, and even above the header" {
+  expect read_all(each("{header} \n", "{header},,\n", ",,,,,,\n{header}")) == []
+}
