@@ -1,4 +1,6 @@
+import random
 import ./samples { click, day }
+import ./worlds { make_world, pick }
 
 const header = "time,type,customer,channel,referrer,order,amount\n"
 
@@ -93,4 +95,29 @@ test "unknown columns are ignored, even if they have the same name" {
 
 test "an empty row is skipped, whatever its length, and even above the header" {
   expect read_all(each("{header} \n", "{header},,\n", ",,,,,,\n{header}")) == []
+}
+
+// Adds unknown columns and empty rows anywhere. No cell in `rows` may be quoted.
+fn with_clutter(edit rng: random.Rng, rows: [Text]) -> List<Text> {
+  var cells = rows.map(row => row.split(',').map(value => Text(value)))
+  for _ in 0..rng.below(4) {
+    position = rng.below(cells[0].size + 1)
+    for edit row in cells {
+      row.insert(position, pick(edit rng, ["", "note", "Note", "times"]))
+    }
+  }
+
+  var lines = cells.map(row => row.join(","))
+  for _ in 0..rng.below(4) {
+    empty = List.filled_by(1 + rng.below(12), _ => Text(pick(edit rng, ["", " ", "\u{a0}"])))
+    lines.insert(rng.below(lines.size + 1), empty.join(","))
+  }
+
+  lines
+}
+
+test "unknown columns and empty rows never change the events that are read" (seed: u64) {
+  var rng = random.new(seed)
+  rows = [Text(worlds.header)] + make_world(edit rng, :any_time).rows()
+  expect read_all(with_clutter(edit rng, rows).join("\n")) == read_all(rows.join("\n"))
 }
