@@ -22,19 +22,32 @@ pub data BadInput { place: Place, problem: Text }
 
 type BadRow { problem: Text }
 
+// The columns that are read. Any others are ignored.
+table Column | heading: Str {
+  at         | "time"
+  kind       | "type"
+  customer   | "customer"
+  channel    | "channel"
+  referrer   | "referrer"
+  order      | "order"
+  amount     | "amount"
+}
+
+type Header { positions: Map<Column, Int>, width: Int }
+type Row { header: read Header, cells: [Text] }
+
 // Passes on each event in a file, with its line number. `file` is only used in failures.
 pub fn read_each<E>(file: Str, text: Str, handle: fn(take Event, Int) fails E) {
+  // A named reader would refuse a repeated unknown column, or an empty row of another length.
+  var reader = csv.reader(text, ',')
   {
-    var reader = csv.named_reader(text, ',')
-    reader.rename_columns(column_name)
-    if not (reader.names.has("time") and reader.names.has("type")) {
-      problem = "the first row has to name the columns, including time and type"
-      fail BadInput { place: Place { file, line: 1 }, problem }
+    has_header = next_row(edit reader)
+    header = parse_header(if has_header { reader.row } else { [] }) catch bad {
+      fail BadInput { place: Place { file, line: reader.line }, problem: bad.problem }
     }
 
-    while reader.next() {
-      if reader.row.all(value => value.is_blank()) { continue }  // A spreadsheet saves such rows.
-      event = parse_row(reader) catch bad {
+    while next_row(edit reader) {
+      event = parse_row(Row { header, cells: reader.row }) catch bad {
         fail BadInput { place: Place { file, line: reader.line }, problem: bad.problem }
       }
 
@@ -45,49 +58,73 @@ pub fn read_each<E>(file: Str, text: Str, handle: fn(take Event, Int) fails E) {
   }
 }
 
-// Many exports spell "referrer" as HTTP does, and ignoring that column would hide payment pages.
-fn column_name(heading: Str) -> Text {
-  name = unicode.name_key(heading)
-  if name == "referer" { "referrer" } else { name }
+// Skips empty rows, which a spreadsheet saves with their commas.
+fn next_row(edit reader: csv.Reader) -> Bool {
+  while reader.next() {
+    if reader.row.any(value => not unicode.trim(value).is_empty()) { return true }
+  }
+
+  false
 }
 
-fn parse_row(row: csv.Reader) -> Event {
-  written_type = required(row, "type")
-  at = parse_time(required(row, "time"))
+fn parse_header(headings: [Text]) -> Header {
+  var positions = Map<Column, Int>()
+  for position, heading in headings {
+    column = column_named(heading) else continue
+    if positions.has(column) { fail BadRow { problem: "two columns have the same name" } }
+    positions[column] = position
+  }
+
+  if not (positions.has(:at) and positions.has(:kind)) {
+    fail BadRow { problem: "the first row has to name the columns, including time and type" }
+  }
+
+  Header { positions, width: headings.size }
+}
+
+// Many exports spell "referrer" as HTTP does, and ignoring that column would hide payment pages.
+fn column_named(heading: Str) -> Column? {
+  name = unicode.name_key(heading)
+  if name == "referer" { :referrer } else { Column.all.first_where(each => each.heading == name) }
+}
+
+fn parse_row(row: Row) -> Event {
+  if row.cells.size != row.header.width {
+    fail BadRow { problem: "a row has a different number of cells than the header" }
+  }
+
+  written_type = required(row, :kind)
+  at = parse_time(required(row, :at))
   match written_type.lower_ascii() {
     "order" => {
-      order = Order {
-        id: required(row, "order"),
-        at,
-        amount: parse_amount(required(row, "amount")),
-      }
+      order = Order { id: required(row, :order), at, amount: parse_amount(required(row, :amount)) }
 
-      :ordered(required(row, "customer"), order)
+      :ordered(required(row, :customer), order)
     }
     "return" => {
-      :returned(required(row, "order"), Return {
-        at,
-        amount: parse_amount(required(row, "amount")),
-      })
+      :returned(required(row, :order), Return { at, amount: parse_amount(required(row, :amount)) })
     }
     name => {
       kind = Kind.from_name(name) else fail BadRow {
         problem: "the type \"{written_type}\" isn't view, click, email, order or return",
       }
 
-      channel = parse_channel(required(row, "channel"))
-      referrer = hosts.host_of(cell(row, "referrer"))
-      :contacted(required(row, "customer"), Contact { at, kind, channel, referrer })
+      channel = parse_channel(required(row, :channel))
+      referrer = hosts.host_of(cell(row, :referrer))
+      :contacted(required(row, :customer), Contact { at, kind, channel, referrer })
     }
   }
 }
 
 // A file may leave out the columns that none of its rows need.
-fn cell(row: csv.Reader, column: Str) -> Str { unicode.trim(row.get(column) else "") }
+fn cell(row: Row, column: Column) -> Str {
+  position = row.header.positions.get(column) else return ""
+  unicode.trim(row.cells[position])
+}
 
-fn required(row: csv.Reader, column: Str) -> Str {
+fn required(row: Row, column: Column) -> Str {
   value = cell(row, column)
-  if value.is_empty() { fail BadRow { problem: "this row has no {column}" } }
+  if value.is_empty() { fail BadRow { problem: "this row has no {column.heading}" } }
   value
 }
 

@@ -62,6 +62,7 @@ test "a row that can't be understood is refused, with its line" {
     (",order,Ann,,,A,5", "this row has no time"),
     ("2026-03-01T09:30:00Z,,Ann,,,A,5", "this row has no type"),
     ("2026-03-01T09:30:00Z,order,Ann,,,A,1,200.00", "a row has a different number of cells"),
+    ("2026-03-01T09:30:00Z,click,Ann,a", "a row has a different number of cells"),
     ("2026-03-01T09:30:00Z,return,,,,,5", "this row has no order"),
     ("2026-03-01T09:30:00Z,return,,,,A,", "this row has no amount"),
     ("2026-03-01T09:30:00Z,order,Ann,,,A,5.001", `"5.001" isn't an amount in whole cents`),
@@ -80,6 +81,12 @@ test "a file with no header is refused" {
 
 test "both spellings of referrer in one file are refused, since either may hold a payment page" {
   expect problem_in("time,type,referrer,referer\n") == "in.csv:1: two columns have the same name"
+}
+
+test "a column that's read can't be there twice" {
+  for column in header.trim().split(',') {
+    expect problem_in("{column},{header}") == "in.csv:1: two columns have the same name"
+  }
 }
 
 test "a heading ignores the same spaces as a cell does" {
