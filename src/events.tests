@@ -73,6 +73,13 @@ test "a row that can't be understood is refused, with its line" {
   expect problem_in("{header}{row}\n").starts_with("in.csv:2: {problem}")
 }
 
+test "a type that only resembles one of the five is refused, and not guessed at" {
+  written =
+    each("refund", "returned", "returns", "purchase", "sale", "orders", "impression", "open")
+  expect problem_in("{header}2026-03-01T09:30:00Z,{written},Ann,a,,A,5")
+    == "in.csv:2: the type \"{written}\" isn't view, click, email, order or return"
+}
+
 test "a file with no header is refused" {
   expect problem_in(
     each("", "time,customer\n", "type,customer\n", "2026-03-01T09:30:00Z,click,Ann,a\n")
