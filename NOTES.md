@@ -2,16 +2,29 @@
 
 ## Open questions about the spec
 - **May one contact earn from several orders?** We assume not. A repeat buyer's path starts after
-  their previous order, even if that order was returned.
+  their previous order, even if that order was returned, or was free. So a free sample uses up the
+  path, and a paid order a minute later goes to `(no contact)`. We could pass over free orders.
 - **Who earns an order that no contact led to?** We give it to a row named `(no contact)`, so that
   the shares still add up.
 - **What are the time limits, and how fast does weight fade?** The spec gives no numbers. They are
   settings, and default to a limit of 30 days and a half-life of 7 days.
 - **Is there more than one currency?** We assume not, and add up the amounts as they're written.
+  A `currency` column is ignored, so 100 EUR and 10,000 JPY make 10,100. We could refuse a mixture.
 - **Are two returns with the same order, time and amount one return or two?** Either guess could
-  misstate revenue, so we refuse the input and name both rows.
+  misstate revenue, so we refuse the input and name both rows, even if that order isn't in it.
 - **Is a channel that names a payment host ever real advertising, as `display / klarna.com` may
   be?** We assume not, so it earns nothing unless that host is in `not_payment_hosts`.
+- **Which payment pages do the shop's buyers use?** The list has only `.com` hosts. `paypal.de`,
+  `payments.amazon.co.uk`, `shop.app`, an app such as `com.paypal.android.p2pmobile` and a channel
+  named just `paypal` all earn credit until they're added to `payment_hosts`.
+- **Should a name that matches nothing get a warning?** It gets none. A column headed `Referrer URL`
+  is ignored, so its payment pages earn credit. A channel that's misspelled in the rules keeps the
+  default limit, which only the report's "Time limit" column shows.
+- **May a channel's views count for longer than its clicks?** We assume so, if its own `view_limit`
+  says that. We could refuse such rules, or cut it to the channel's limit, as we do the file's.
+- **May a cell hold line breaks?** We assume so, as CSV does. So if a broken export opens a quote in
+  one row and closes it in a later one, the rows between are lost with no warning. We could refuse
+  line breaks in the columns that are read.
 
 ## Rules that must always hold
 1. Under every method, an order's shares add up to its value, to the cent.
@@ -48,5 +61,6 @@
 - Disputed paths with the same amount are listed by their channels' names. A path with nothing in
   dispute isn't listed.
 - A contact whose channel is named `(no contact)` is refused.
+- A column that's read can't be there twice, and a row needs as many cells as the header.
 - Empty rows are skipped. A contact or an order with no customer is refused, so give each guest an
   id of their own.

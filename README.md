@@ -37,8 +37,9 @@ one channel is one step.
 ([its output](test/order.txt)).
 
 The exit code is 1 for a mistake in the events or an unknown order, 2 for a wrong option, wrong rules
-or an unreadable file, and 3 if output was lost. Repeated rows, and returns of orders that aren't in
-the input, are left out with a warning. Ten million rows take about 12 seconds and 2.6 GB of memory.
+or an unreadable file, and 3 if output was lost. Repeated contacts and orders, and returns of orders
+that aren't in the input, are left out with a warning. A repeated return is refused. Ten million rows
+take 12 to 20 seconds, depending on the machine, and about 2.6 GB of memory.
 
 ## Events
 
@@ -60,7 +61,7 @@ optional, and lengths of time are written as `"30d"`, `"12h"` or `"1d12h"`.
 | Setting | Meaning | Default |
 |-|-|-|
 | `limit` | How long before an order a contact still counts | 30 days |
-| `view_limit` | A shorter limit for views | the channel's limit |
+| `view_limit` | A limit for views, which is usually shorter | the channel's limit |
 | `channels` | A `limit` and a `view_limit` for each channel, by name | the two above |
 | `half_life` | The time in which a fading weight halves | 7 days |
 | `payment_hosts` | Hosts to add to the list of payment pages | PayPal, Stripe, Klarna and [others](src/policy.stet) |
@@ -88,7 +89,8 @@ any input that isn't refused.
   to the earliest of them, and last contact to the latest. Which of several at the same instant
   that is, is only tested.
 - Its returns take back exactly their amount, and never more from a share than it received.
-- Splitting one return takes from each share in proportion to what it holds, to within a cent.
+- Splitting one return takes from each share in proportion to what it holds, to within a cent. That
+  each of an order's returns is split that way is only tested.
 
 **For the report's figures**
 - Each order and each of its returns is counted once.
