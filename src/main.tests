@@ -250,3 +250,49 @@ test "a page about a payment provider sends real buyers" with scenarios {
     expect fate_of_click("https://reviews.example/of/www.klarna.com", "").trim() == "9.00"
   })
 }
+
+// Returns what `report` says of these files, having checked that `order` says the same.
+fn report_on(files: Str) -> CommandResult {
+  reported = run_command("report {files}")
+  explained = run_command("order 1 {files}")
+  expect (explained.exit_code, explained.stderr) == (reported.exit_code, reported.stderr)
+  if explained.exit_code != 0 { expect explained.stdout == "" }
+  reported
+}
+
+test "a stray quote that swallows an order is refused" with scenarios {
+  with_example(() => {
+    rows = """
+      time,type,customer,channel,referrer,order,amount
+      2026-03-01T08:00:00Z,click,cy,social,,,
+      2026-03-01T09:00:00Z,click,ann,search,"https://a.example/,,
+      2026-03-01T09:21:00Z,order,ann,,,1,80.00
+      2026-03-02T09:00:00Z,click,bo,search,https://b.example/?q=24",,
+      """
+
+    write_file("e.csv", rows)
+    expect report_on("e.csv") == CommandResult {
+      exit_code: 1,
+      stderr: "road: e.csv:3: this row's referrer has a line break. Look for a stray quote\n",
+    }
+  })
+}
+
+test "a note may run over lines, with a warning" with scenarios {
+  with_example(() => {
+    rows = """
+      time,type,customer,order,amount,note
+      2026-03-01T09:00:00Z,order,ann,1,10.00,
+      2026-03-02T09:00:00Z,order,bo,2,500.00,"Leave it
+      at the back door"
+      2026-03-03T09:00:00Z,order,cy,3,20.00,
+      """
+
+    write_file("e.csv", rows)
+    shown = report_on("e.csv")
+    expect shown.exit_code == 0 and has_row(shown.stdout, "3 orders 530.00")
+    expect has_row(shown.stdout, "(no contact) 0.00 530.00 530.00 530.00")
+    expect shown.stderr
+      == "road: warning: found 1 row with a line break in a cell, where a stray quote could hide other rows. The first starts at e.csv:3\n"
+  })
+}
