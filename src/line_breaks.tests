@@ -1,0 +1,90 @@
+// Every line of a file is read as a row of its own, or else the user is told.
+import random
+import ./history { Collector, History }
+import ./worlds { make_world, pick }
+
+type Sheet = List<List<Text>>
+
+const line_breaks = ["\n", "\r\n", "\r"]
+
+// The rows of a generated shop under their header, with a column of notes somewhere.
+fn make_sheet(edit rng: random.Rng) -> Sheet {
+  var lines: List<Text> = [worlds.header]
+  for row in make_world(edit rng, :any_time).rows() { lines.push_unique(row) }
+  var sheet = lines.map(line => line.split(',').map(value => Text(value)))
+  position = rng.below(sheet[0].size + 1)
+  for edit row in sheet { row.insert(position, "note") }
+  sheet
+}
+
+fn written(rows: [List<Text>]) -> Text { rows.map(row => row.join(",") + "\n").join("") }
+
+fn load(sheets: [Sheet]) -> History {
+  var collector = Collector()
+  for index, sheet in sheets { collector.add_file("{index + 1}.csv", written(sheet)) }
+  collector.finish()
+}
+
+fn problem_in(sheet: Sheet) -> Text {
+  _ = load([sheet]) catch bad { return "{bad.place}: {bad.problem}" }
+  "no problem"
+}
+
+// Puts a line break anywhere in a cell, even among the spaces around it.
+fn broken(edit rng: random.Rng, cell: Str) -> Text {
+  at = pick(edit rng, [0, cell.size / 2, cell.size])
+  "\"{cell[..at]}{pick(edit rng, line_breaks)}{cell[at..]}\""
+}
+
+test "rows between two stray quotes are never lost in silence" (seed: u64) {
+  var rng = random.new(seed)
+  var sheet = make_sheet(edit rng)
+  if sheet.size == 1 { return }
+  first = rng.below(sheet.size - 1)
+  last = rng.between(first + 1, sheet.size - 1)
+  column = rng.below(sheet[0].size)
+  other_column = rng.below(sheet[0].size)
+  sheet[first][column].insert(0, "\"")
+  sheet[last][pick(edit rng, [column, column, other_column])].add("\"")
+
+  history = load([sheet]) catch _ { return }
+  expect history.warnings().any(warning => warning.ends_with("starts at 1.csv:{first + 1}"))
+}
+
+test "a line break in any column that's read is refused, at the start of its row" (seed: u64) {
+  var rng = random.new(seed)
+  sheet = make_sheet(edit rng)
+  if sheet.size == 1 { return }
+  for column, heading in sheet[0] {
+    if heading == "note" { continue }
+    row = rng.between(1, sheet.size - 1)
+    var damaged = copy sheet
+    damaged[row][column] = broken(edit rng, sheet[row][column])
+    expect problem_in(damaged).starts_with("1.csv:{row + 1}: this row's {heading} has a line break")
+  }
+}
+
+test "line breaks in notes and headings change nothing, and get one warning" (seed: u64) {
+  var rng = random.new(seed)
+  sheet = make_sheet(edit rng)
+  notes = sheet[0].find("note") else panic("it has notes")
+  cut = rng.between(1, sheet.size)
+  var sheets: List<Sheet> = [copy sheet[..cut], sheet[..1] + sheet[cut..]], places = List<Text>()
+  for file, edit rows in sheets {
+    for index in 0..rows.size {
+      if rng.below(8) > 0 { continue }
+      places.push("{file + 1}.csv:{written(rows[..index]).count("\n") + 1}")
+      rows[index][notes] = broken(edit rng, "note")
+      if index == 0 {
+        rows[0] = rows[0].map(name => if name == "type" { "\"type\n\"" } else { name })
+      }
+    }
+  }
+
+  history = load(sheets)
+  expect history.customers == load([sheet]).customers
+  expect history.warnings() == places.first_items(1).map(first => {
+    rows = if places.size == 1 { "1 row" } else { "{places.size} rows" }
+    "found {rows} with a line break in a cell, where a stray quote could hide other rows. The first starts at {first}"
+  })
+}
