@@ -22,9 +22,6 @@
   default limit, which only the report's "Time limit" column shows.
 - **May a channel's views count for longer than its clicks?** We assume so, if its own `view_limit`
   says that. We could refuse such rules, or cut it to the channel's limit, as we do the file's.
-- **May a cell hold line breaks?** We assume so, as CSV does. So if a broken export opens a quote in
-  one row and closes it in a later one, the rows between are lost with no warning. We could refuse
-  line breaks in the columns that are read.
 
 ## Rules that must always hold
 1. Under every method, an order's shares add up to its value, to the cent.
@@ -35,6 +32,7 @@
 5. A contact that came before one purchase earns nothing from the buyer's later ones.
 6. The report never shows more or less revenue than the shop earned.
 7. The order of the rows and files never changes the answer.
+8. No line of a file is swallowed by another row without a refusal or a warning.
 
 ## Other rules
 - A contact at the very instant of the order counts, and so does one exactly at its time limit.
@@ -64,3 +62,5 @@
 - A column that's read can't be there twice, and a row needs as many cells as the header.
 - Empty rows are skipped. A contact or an order with no customer is refused, so give each guest an
   id of their own.
+- A lone carriage return in a cell is a line break too. A line break is refused or warned of even at
+  a cell's edge, in a row that's otherwise empty, or in a column that the row's type doesn't use.

@@ -53,6 +53,10 @@ and unknown columns are ignored. Every row needs a `time` with its zone, such as
 | `order` | `customer`, `order` (its id), and `amount`, such as `19.90` |
 | `return` | `order`, and the `amount` that was refunded, with no minus sign |
 
+A line break in a cell of one of those columns is refused, since it means that a stray quote has
+swallowed rows. In a heading or any other column, such as a note, it's allowed, and one warning says
+how many rows have one and where the first starts.
+
 ## Rules
 
 `--rules` names a JSON file like [example/rules.json](example/rules.json). All of its settings are

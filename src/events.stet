@@ -20,6 +20,12 @@ Place is Shown {
 
 pub data BadInput { place: Place, problem: Text }
 
+// What a file has that's allowed, but may be a mistake.
+pub data Doubts {
+  file: Text,
+  multiline_rows: List<Int> = [],  // The line on which each starts.
+}
+
 type BadRow { problem: Text }
 
 // The columns that are read. Any others are ignored.
@@ -36,17 +42,17 @@ table Column | heading: Str {
 type Header { positions: Map<Column, Int>, width: Int }
 type Row { header: read Header, cells: [Text] }
 
-// Passes on each event in a file, with its line number. `file` is only used in failures.
-pub fn read_each<E>(file: Str, text: Str, handle: fn(take Event, Int) fails E) {
+// Passes on each event in a file, with its line number. `file` is only used for messages.
+pub fn read_each<E>(file: Str, text: Str, handle: fn(take Event, Int) fails E) -> Doubts {
   // A named reader would refuse a repeated unknown column, or an empty row of another length.
-  var reader = csv.reader(text, ',')
+  var reader = csv.reader(text, ','), doubts = Doubts { file }
   {
-    has_header = next_row(edit reader)
+    has_header = next_row(edit reader, Map(), edit doubts)
     header = parse_header(if has_header { reader.row } else { [] }) catch bad {
       fail BadInput { place: Place { file, line: reader.line }, problem: bad.problem }
     }
 
-    while next_row(edit reader) {
+    while next_row(edit reader, header.positions, edit doubts) {
       event = parse_row(Row { header, cells: reader.row }) catch bad {
         fail BadInput { place: Place { file, line: reader.line }, problem: bad.problem }
       }
@@ -56,15 +62,35 @@ pub fn read_each<E>(file: Str, text: Str, handle: fn(take Event, Int) fails E) {
   } catch csv.ParseError(bad) {
     fail BadInput { place: Place { file, line: bad.line }, problem: "{bad.kind.message()}" }
   }
+
+  doubts
 }
 
 // Skips empty rows, which a spreadsheet saves with their commas.
-fn next_row(edit reader: csv.Reader) -> Bool {
+fn next_row(edit reader: csv.Reader, positions: Map<Column, Int>, edit doubts: Doubts) -> Bool {
   while reader.next() {
+    if reader.row.any(has_line_break) { check_line_breaks(reader, positions, edit doubts) }
     if reader.row.any(value => not unicode.trim(value).is_empty()) { return true }
   }
 
   false
+}
+
+const line_breaks = ascii_set("\r\n")
+
+fn has_line_break(value: Str) -> Bool { value.find_in(line_breaks) is not none }
+
+// Two stray quotes make one cell of all the rows between them. In a column that isn't read, that
+// can't be told from a note that runs over lines.
+fn check_line_breaks(reader: csv.Reader, positions: Map<Column, Int>, edit doubts: Doubts) {
+  for column, position in positions {
+    if reader.row.get(position) is some(value) and has_line_break(value) {
+      problem = "this row's {column.heading} has a line break. Look for a stray quote"
+      fail BadInput { place: Place { file: doubts.file, line: reader.line }, problem }
+    }
+  }
+
+  doubts.multiline_rows.push(reader.line)
 }
 
 fn parse_header(headings: [Text]) -> Header {

@@ -6,7 +6,7 @@ const header = "time,type,customer,channel,referrer,order,amount\n"
 
 fn read_all(text: Str) -> List<Event> {
   var found = List<Event>()
-  read_each("in.csv", text, (event, _) => found.push(event))
+  _ = read_each("in.csv", text, (event, _) => found.push(event))
   found
 }
 

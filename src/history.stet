@@ -2,7 +2,7 @@
 import ./contacts { Contact }
 import ./customer { Customer }
 import ./display
-import ./events { BadInput, Place }
+import ./events { BadInput, Doubts, Place }
 import ./orders { Figure, Money, Order, Return, cents_of, total_of }
 
 pub data History {
@@ -10,11 +10,12 @@ pub data History {
   // Returns of orders that aren't in the input, as when an export starts after the order.
   stray_returns: List<ReturnRow>,
   repeated_rows: Int,
+  doubts: List<Doubts>,  // One for each file.
 }
 
 pub data ReturnRow { order_id: Text, refund: Return, place: Place }
 
-// Says which rows were left out.
+// Says which rows were left out, and what may have been misread.
 pub fn History.warnings(self) -> List<Text> {
   var warnings = List<Text>()
   if @repeated_rows > 0 {
@@ -29,6 +30,13 @@ pub fn History.warnings(self) -> List<Text> {
     warnings.push("left out {returns}, worth {worth}, with no order in the input. {example}")
   }
 
+  if @doubts.first_where(each => not each.multiline_rows.is_empty()) is some(first) {
+    rows = @doubts.sum(each => each.multiline_rows.size).with_noun("row", "rows")
+    danger = "where a stray quote could hide other rows"
+    place = Place { file: first.file, line: first.multiline_rows[0] }
+    warnings.push("found {rows} with a line break in a cell, {danger}. The first starts at {place}")
+  }
+
   warnings
 }
 
@@ -41,6 +49,7 @@ pub type Collector {
   orders: Map<Text, OrderRow> = Map(),
   returns: List<ReturnRow> = [],
   repeated_orders: Int = 0,
+  doubts: List<Doubts> = [],
   all_amounts: Money = 0,  // While this fits, so does each channel's total.
 }
   claim every id, row in @orders {
@@ -50,13 +59,15 @@ pub type Collector {
 pub fn Collector.new() -> Collector { Collector {} }
 
 pub fn Collector.add_file(edit self, file: Str, text: Str) {
-  events.read_each(file, text, (event, line) => match take event {
+  doubts = events.read_each(file, text, (event, line) => match take event {
     :contacted(customer, contact) => @contacts.get_or_insert(customer, []).push(contact)
     :ordered(customer, order) =>
       @add_order(OrderRow { customer, order, place: Place { file, line } })
     :returned(order_id, refund) =>
       @add_return(ReturnRow { order_id, refund, place: Place { file, line } })
   })
+
+  @doubts.push(doubts)
 }
 
 // Every channel's export may list the same sale, so an order that's repeated exactly counts once.
@@ -141,7 +152,7 @@ pub fn Collector.finish(take self) -> History {
   for _, theirs in @contacts { repeated_rows += theirs.size }
   customers = gather(take @contacts, group_by_buyer(orders))
   for _, customer in customers { repeated_rows -= customer.contacts.size }
-  History { customers, stray_returns, repeated_rows }
+  History { customers, stray_returns, repeated_rows, doubts: take @doubts }
 }
 
 spec fn History.total(self, figure: Figure) -> Int {

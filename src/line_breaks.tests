@@ -88,3 +88,10 @@ test "line breaks in notes and headings change nothing, and get one warning" (se
     "found {rows} with a line break in a cell, where a stray quote could hide other rows. The first starts at {first}"
   })
 }
+
+test "a line break counts even in a row that's otherwise empty" {
+  headings: List<Text> = ["time", "type", "note"]
+  blank: Text = "\"\n\""
+  expect problem_in([headings, ["", blank]]).starts_with("1.csv:2: this row's type has a line")
+  expect load([[[blank], headings, ["", "", blank]]]).warnings()[0].starts_with("found 2 rows")
+}
