@@ -296,3 +296,33 @@ test "a note may run over lines, with a warning" with scenarios {
       == "road: warning: found 1 row with a line break in a cell, where a stray quote could hide other rows. The first starts at e.csv:3\n"
   })
 }
+
+test "orders in two currencies are refused" with scenarios {
+  with_example(() => {
+    header = "time,type,customer,order,amount,currency"
+    write_file("eu.csv", "{header}\n2026-03-01T09:00:00Z,order,ann,1,100.00,EUR\n")
+    write_file("jp.csv", "{header}\n2026-03-01T09:00:00Z,order,bo,2,10000,JPY\n")
+    expect report_on("eu.csv jp.csv") == CommandResult {
+      exit_code: 1,
+      stderr: "road: jp.csv:2: this row is in JPY, and can't be added to the one in EUR at eu.csv:2\n",
+    }
+  })
+}
+
+test "one currency changes nothing, however it's written" with scenarios {
+  with_example(() => {
+    rows = [
+      "time,type,customer,channel,order,amount,Currency",
+      "2026-03-01T08:00:00Z,click,ann,search,,,USD",
+      "2026-03-01T09:00:00Z,order,ann,,1,100.00,EUR",
+      "2026-03-02T09:00:00Z,order,bo,,2,50.00,",
+      "2026-03-05T09:00:00Z,return,ann,,1,30.00, eur ",
+    ]
+
+    write_file("e.csv", rows.join("\n"))
+    write_file("unmarked.csv", rows.map(row => row.cut_last(',').0).join("\n"))
+    shown = report_on("e.csv")
+    expect shown == CommandResult { stdout: report_on("unmarked.csv").stdout }
+    expect has_row(shown.stdout, "Total 70.00 120.00 120.00 120.00")
+  })
+}
