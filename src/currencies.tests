@@ -1,0 +1,60 @@
+// Amounts that are marked with different currencies are never added together.
+import random
+import unicode
+import ./history { Collector, History }
+import ./worlds { make_world, pick }
+
+// The ways to write one currency. No two currencies share any.
+const spellings: List<List<Text>> = [["EUR", "eur", " Eur\u{a0}"], ["JPY"], ["РУБ", "руб"]]
+
+// A row with an amount, and which currency it's marked with.
+data Mark { place: Text, currency: Int, written: Text }
+
+// Has a repeated order and a return of an unknown one, which take no part in the figures.
+fn make_rows(edit rng: random.Rng) -> List<Text> {
+  var rows = make_world(edit rng, :any_time).rows()
+  rows += List.filled(2, Text("2026-03-01T00:00:00Z,order,ann,,,twice,5"))
+  rows.push("2026-03-01T00:00:00Z,return,,,,unknown,5")
+  rng.shuffle(edit rows)
+  rows
+}
+
+fn load(files: [List<Text>]) -> History {
+  var collector = Collector()
+  for index, lines in files { collector.add_file("{index}.csv", lines.join("\n")) }
+  collector.finish()
+}
+
+test "input is refused just when its orders and returns name two currencies" (seed: u64) {
+  var rng = random.new(seed)
+  rows = make_rows(edit rng)
+  var files = List.filled(3, List.filled(1, Text("{worlds.header},currency"))), marks = List<Mark>()
+  for row in rows {
+    file = rng.below(files.size)
+    has_amount = not row.ends_with(",")
+    currency = if has_amount and rng.below(8) > 0 { 0 } else { rng.below(spellings.size) }
+    is_marked = rng.below(3) > 0
+    written = if is_marked {
+      pick(edit rng, spellings[currency])
+    } else {
+      pick(edit rng, ["", " "])
+    }
+
+    files[file].push("{row},{written}")
+    if has_amount and is_marked {
+      marks.push(Mark { place: "{file}.csv:{files[file].size}", currency, written })
+    }
+  }
+
+  history = load(files) catch bad {
+    here = marks.first_where(mark => mark.place == "{bad.place}") else panic("{bad.problem}")
+    there = marks.first_where(mark => bad.problem.ends_with(" at {mark.place}"))
+      else panic("{bad.problem}")
+    expect here.currency != there.currency
+    expect [here, there].all(mark => bad.problem.contains(unicode.trim(mark.written)))
+    return
+  }
+
+  expect marks.all(mark => mark.currency == marks[0].currency)
+  expect history.customers == load([[Text(worlds.header)] + rows]).customers
+}
