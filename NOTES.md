@@ -8,8 +8,6 @@
   the shares still add up.
 - **What are the time limits, and how fast does weight fade?** The spec gives no numbers. They are
   settings, and default to a limit of 30 days and a half-life of 7 days.
-- **Is there more than one currency?** We assume not, and add up the amounts as they're written.
-  A `currency` column is ignored, so 100 EUR and 10,000 JPY make 10,100. We could refuse a mixture.
 - **Are two returns with the same order, time and amount one return or two?** Either guess could
   misstate revenue, so we refuse the input and name both rows, even if that order isn't in it.
 - **Is a channel that names a payment host ever real advertising, as `display / klarna.com` may
@@ -33,6 +31,7 @@
 6. The report never shows more or less revenue than the shop earned.
 7. The order of the rows and files never changes the answer.
 8. No line of a file is swallowed by another row without a refusal or a warning.
+9. Amounts that are marked with different currencies are never added together.
 
 ## Other rules
 - A contact at the very instant of the order counts, and so does one exactly at its time limit.
@@ -64,3 +63,4 @@
   id of their own.
 - A lone carriage return in a cell is a line break too. A line break is refused or warned of even at
   a cell's edge, in a row that's otherwise empty, or in a column that the row's type doesn't use.
+- Currencies are compared by name, so `EUR` and `€` are two.

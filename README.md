@@ -50,12 +50,16 @@ and unknown columns are ignored. Every row needs a `time` with its zone, such as
 | `type` | Other columns |
 |-|-|
 | `view`, `click` or `email` | `customer`, `channel`, and optionally `referrer`, a URL or a host |
-| `order` | `customer`, `order` (its id), and `amount`, such as `19.90` |
-| `return` | `order`, and the `amount` that was refunded, with no minus sign |
+| `order` | `customer`, `order` (its id), `amount`, such as `19.90`, and optionally `currency` |
+| `return` | `order`, the `amount` that was refunded, with no minus sign, and optionally `currency` |
 
 A line break in a cell of one of those columns is refused, since it means that a stray quote has
 swallowed rows. In a heading or any other column, such as a note, it's allowed, and one warning says
 how many rows have one and where the first starts.
+
+Nothing is converted, so the input is refused if its orders and returns name more than one currency,
+in any of the files. Even a repeated row counts, and so does a return of an unknown order. Case and
+surrounding spaces don't matter, an empty cell names none, and a contact's currency is ignored.
 
 ## Rules
 
@@ -82,6 +86,8 @@ any input that isn't refused.
   each, and nobody else's.
 - An order's returns add up to the return rows that name it, and to no more than its value. A return
   is set aside only if its order isn't in the input.
+- The check on currencies lets no second one through. That it's given every order's and return's
+  currency is only tested.
 
 **For one order**
 - Under every method, its shares add up to its value to the cent, and none is negative.

@@ -1,6 +1,7 @@
 // Amounts that are marked with different currencies are never added together.
 import random
 import unicode
+import ./events
 import ./history { Collector, History }
 import ./worlds { make_world, pick }
 
@@ -57,4 +58,14 @@ test "input is refused just when its orders and returns name two currencies" (se
 
   expect marks.all(mark => mark.currency == marks[0].currency)
   expect history.customers == load([[Text(worlds.header)] + rows]).customers
+}
+
+test "a row counts even if it's left out of the figures" {
+  header: Text = "time,type,customer,order,amount,currency"
+  order: Text = "2026-03-01T00:00:00Z,order,ann,A,5"
+  other = each(order, "2026-03-02T00:00:00Z,return,,unknown,5")
+  expect load([[header, "{order},EUR", "{other},usd"]]) fails events.BadInput {
+    problem: "this row is in usd, and can't be added to the one in EUR at 0.csv:2",
+    ..,
+  }
 }

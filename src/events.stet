@@ -6,10 +6,11 @@ import ./contacts { Contact, Kind, no_contact }
 import ./hosts
 import ./orders { Amount, Money, Order, Return }
 
+// A currency is as its row writes it, and is empty if the row names none.
 pub type Event =
   | contacted(customer: Text, contact: Contact)
-  | ordered(customer: Text, order: Order)
-  | returned(order_id: Text, refund: Return)
+  | ordered(customer: Text, order: Order, currency: Text)
+  | returned(order_id: Text, refund: Return, currency: Text)
 
 // A line of an input file.
 pub data Place { file: Text, line: Int }
@@ -37,6 +38,7 @@ table Column | heading: Str {
   referrer   | "referrer"
   order      | "order"
   amount     | "amount"
+  currency   | "currency"
 }
 
 type Header { positions: Map<Column, Int>, width: Int }
@@ -125,10 +127,12 @@ fn parse_row(row: Row) -> Event {
     "order" => {
       order = Order { id: required(row, :order), at, amount: parse_amount(required(row, :amount)) }
 
-      :ordered(required(row, :customer), order)
+      :ordered(required(row, :customer), order, cell(row, :currency))
     }
     "return" => {
-      :returned(required(row, :order), Return { at, amount: parse_amount(required(row, :amount)) })
+      order_id = required(row, :order)
+      refund = Return { at, amount: parse_amount(required(row, :amount)) }
+      :returned(order_id, refund, cell(row, :currency))
     }
     name => {
       kind = Kind.from_name(name) else fail BadRow {

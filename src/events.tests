@@ -24,8 +24,8 @@ test "contacts, orders and returns are read" {
 
   expect read_all(text) == [
     :contacted("Ann", Contact { ..click("paid search", day(1)), referrer: "google.com" }),
-    :ordered("Ann", Order { id: "A-1", at: day(2), amount: 19.90 }),
-    :returned("A-1", Return { at: day(3), amount: 5 }),
+    :ordered("Ann", Order { id: "A-1", at: day(2), amount: 19.90 }, ""),
+    :returned("A-1", Return { at: day(3), amount: 5 }, ""),
   ]
 }
 
@@ -91,8 +91,9 @@ test "both spellings of referrer in one file are refused, since either may hold 
 }
 
 test "a column that's read can't be there twice" {
-  for column in header.trim().split(',') {
-    expect problem_in("{column},{header}") == "in.csv:1: two columns have the same name"
+  columns = "{header.trim()},currency"
+  for column in columns.split(',') {
+    expect problem_in("{column},{columns}") == "in.csv:1: two columns have the same name"
   }
 }
 

@@ -1,4 +1,5 @@
 // Gathers the events from all the files by customer, and matches each return to its order.
+import unicode
 import ./contacts { Contact }
 import ./customer { Customer }
 import ./display
@@ -41,6 +42,7 @@ pub fn History.warnings(self) -> List<Text> {
 }
 
 data OrderRow { customer: Text, order: Order, place: Place, returned: Money = 0 }
+data CurrencyRow { currency: Text, place: Place }
 
 // The events that have been read so far. Returns wait until the end, since their orders may be in a
 // later file.
@@ -50,6 +52,7 @@ pub type Collector {
   returns: List<ReturnRow> = [],
   repeated_orders: Int = 0,
   doubts: List<Doubts> = [],
+  first_currency: CurrencyRow? = none,
   all_amounts: Money = 0,  // While this fits, so does each channel's total.
 }
   claim every id, row in @orders {
@@ -61,13 +64,39 @@ pub fn Collector.new() -> Collector { Collector {} }
 pub fn Collector.add_file(edit self, file: Str, text: Str) {
   doubts = events.read_each(file, text, (event, line) => match take event {
     :contacted(customer, contact) => @contacts.get_or_insert(customer, []).push(contact)
-    :ordered(customer, order) =>
-      @add_order(OrderRow { customer, order, place: Place { file, line } })
-    :returned(order_id, refund) =>
-      @add_return(ReturnRow { order_id, refund, place: Place { file, line } })
+    :ordered(customer, order, currency) => {
+      place = Place { file, line }
+      @check_currency(currency, place)
+      @add_order(OrderRow { customer, order, place })
+    }
+    :returned(order_id, refund, currency) => {
+      place = Place { file, line }
+      @check_currency(currency, place)
+      @add_return(ReturnRow { order_id, refund, place })
+    }
   })
 
   @doubts.push(doubts)
+}
+
+fn Collector.check_currency(edit self, currency: Str, place: Place) {
+  // Whatever is let through names no currency or the first one, which never changes.
+  claim if succeeds and not currency.is_empty() {
+    @first_currency is some(kept) and unicode.name_key(kept.currency) == unicode.name_key(currency)
+  }
+
+  claim if old @first_currency is not none { @first_currency == old @first_currency }
+
+  if currency.is_empty() { return }
+  first = @first_currency else {
+    @first_currency = CurrencyRow { currency, place }
+    return
+  }
+
+  if unicode.name_key(currency) != unicode.name_key(first.currency) {
+    other = "the one in {first.currency} at {first.place}"
+    fail BadInput { place, problem: "this row is in {currency}, and can't be added to {other}" }
+  }
 }
 
 // Every channel's export may list the same sale, so an order that's repeated exactly counts once.

@@ -7,13 +7,17 @@ type Sheet = List<List<Text>>
 
 const line_breaks = ["\n", "\r\n", "\r"]
 
-// The rows of a generated shop under their header, with a column of notes somewhere.
+// The rows of a generated shop under their header, with a currency, and notes somewhere.
 fn make_sheet(edit rng: random.Rng) -> Sheet {
   var lines: List<Text> = [worlds.header]
   for row in make_world(edit rng, :any_time).rows() { lines.push_unique(row) }
   var sheet = lines.map(line => line.split(',').map(value => Text(value)))
   position = rng.below(sheet[0].size + 1)
-  for edit row in sheet { row.insert(position, "note") }
+  for index, edit row in sheet {
+    row.push(if index == 0 { "currency" } else { "EUR" })
+    row.insert(position, "note")
+  }
+
   sheet
 }
 
