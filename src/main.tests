@@ -326,3 +326,35 @@ test "one currency changes nothing, however it's written" with scenarios {
     expect has_row(shown.stdout, "Total 70.00 120.00 120.00 120.00")
   })
 }
+
+// Returns the rows of order 1's table, without their times and padding.
+fn earnings(arguments: Str) -> List<Text> {
+  shown = run_command("order 1 {arguments}")
+  expect shown.exit_code == 0
+  shown.stdout.lines()[3..].map(line => line.words().list()[2..].join(" "))
+}
+
+test "payment pages outside .com, and in apps, earn nothing" with scenarios {
+  with_example(() => {
+    rows = """
+      time,type,customer,channel,referrer,order,amount
+      2026-03-01T09:00:00Z,click,ann,paypal,,,
+      2026-03-08T09:00:00Z,click,ann,search,https://notpaypal.de/,,
+      2026-03-08T09:10:00Z,click,ann,referral,https://www.paypal.de/checkoutnow,,
+      2026-03-08T09:11:00Z,click,ann,referral,android-app://com.paypal.android.p2pmobile/,,
+      2026-03-08T09:12:00Z,click,ann,shop.app / referral,,,
+      2026-03-08T09:13:00Z,click,ann,referral,https://payments.amazon.co.uk/checkout,,
+      2026-03-08T09:21:00Z,order,ann,,,1,90.00
+      """
+
+    write_file("e.csv", rows)
+    expect earnings("e.csv") == [
+      "paypal 90.00 0.00 30.00",
+      "search 0.00 90.00 60.00",
+      "referral - - - from a payment page",
+      "referral - - - from a payment page",
+      "shop.app / referral - - - from a payment page",
+      "referral - - - from a payment page",
+    ]
+  })
+}
