@@ -1,8 +1,9 @@
+import ./rules_file
 import ./samples { click, day }
 
-fn is_false_referral(address: Str) -> Bool {
+fn is_false_referral(address: Str, policy: Policy = Policy {}) -> Bool {
   contact = Contact { ..click("referral", day(1)), referrer: hosts.host_of(address) }
-  Policy {}.is_payment_referral(contact)
+  policy.is_payment_referral(contact)
 }
 
 // These are written out, and not made from the list, so that a misspelling there is noticed.
@@ -21,6 +22,19 @@ const payment_pages = [
   "https://www.paypal.com/checkoutnow",
   "https://checkout.stripe.com/c/pay/",
   "https://secure.worldpay.com/",
+  "https://www.paypal.de/checkoutnow",
+  "https://www.paypal.co.uk/checkoutnow",
+  "https://www.paypal.fr/checkoutnow",
+  "https://www.paypal.it/checkoutnow",
+  "https://www.paypal.es/checkoutnow",
+  "https://www.paypal.nl/checkoutnow",
+  "https://www.paypal.ca/checkoutnow",
+  "https://www.paypal.com.au/checkoutnow",
+  "https://payments.amazon.co.uk/checkout/",
+  "https://payments.amazon.de/checkout/",
+  "https://shop.app/pay",
+  "https://checkout.shopify.com/1/checkouts/",
+  "android-app://com.paypal.android.p2pmobile/",
 ]
 
 test "each known payment provider's page is recognized" {
@@ -33,6 +47,16 @@ test "each host on the list has a page in these tests" {
   }
 }
 
+test "each page can be taken off the list, and takes no other with it" {
+  freed = known_payment_hosts.map(domain => {
+    without = rules_file.parse("\{\"not_payment_hosts\": [\"{domain}\"]}")
+    payment_pages.filter(page => not is_false_referral(page, without))
+  })
+
+  expect freed.sorted() == payment_pages.map(page => List.filled(1, page)).sorted()
+}
+
 test "the rest of a large site sends real buyers" {
   expect not is_false_referral(each("www.google.com", "www.amazon.com", "www.shopify.com", ""))
+  expect not is_false_referral(each("www.amazon.co.uk", "www.amazon.de", "myshop.app", "paypal"))
 }
