@@ -12,9 +12,6 @@
   misstate revenue, so we refuse the input and name both rows, even if that order isn't in it.
 - **Is a channel that names a payment host ever real advertising, as `display / klarna.com` may
   be?** We assume not, so it earns nothing unless that host is in `not_payment_hosts`.
-- **Which payment pages do the shop's buyers use?** The list has only `.com` hosts. `paypal.de`,
-  `payments.amazon.co.uk`, `shop.app`, an app such as `com.paypal.android.p2pmobile` and a channel
-  named just `paypal` all earn credit until they're added to `payment_hosts`.
 - **Should a name that matches nothing get a warning?** It gets none. A column headed `Referrer URL`
   is ignored, so its payment pages earn credit. A channel that's misspelled in the rules keeps the
   default limit, which only the report's "Time limit" column shows.
@@ -38,7 +35,7 @@
 - Times are read to the microsecond, and any further digits are dropped.
 - A contact comes from a payment page if the first host in its referrer, or in its channel's name,
   is a payment host or a subdomain of one. That covers a whole URL, `paypal.com / referral` and
-  `Referral: paypal.com`, but not `blog.example/?from=paypal.com`.
+  `Referral: paypal.com`, but not `blog.example/?from=paypal.com`, or a channel named just `paypal`.
 - Shares are rounded down for each contact. The cents left over go to the contacts that lost most by
   that, and to the earlier of two that lost the same.
 - Returns have no time limit. They're applied oldest first, or smallest first at the same instant,

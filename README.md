@@ -75,6 +75,9 @@ optional, and lengths of time are written as `"30d"`, `"12h"` or `"1d12h"`.
 | `payment_hosts` | Hosts to add to the list of payment pages | PayPal, Stripe, Klarna and [others](src/policy.stet) |
 | `not_payment_hosts` | Hosts to take off that list, as when you advertise on one | none |
 
+No list of payment pages is complete, so a shop must add its own to `payment_hosts`, such as its
+buyers' banks. Until then, they earn credit like any other referral.
+
 ## What's proved, and what's tested
 
 The proofs start once the rules have been read, and each row has been read and filed under its

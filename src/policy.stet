@@ -19,13 +19,26 @@ pub const known_payment_hosts: List<Text> = [
   "afterpay.com",
   "braintreegateway.com",
   "cardinalcommerce.com",
+  "checkout.shopify.com",
+  "com.paypal.android.p2pmobile",  // PayPal's app, which refers as android-app://…
   "klarna.com",
   "mollie.com",
   "pay.amazon.com",
   "pay.google.com",
   "pay.shopify.com",
+  "payments.amazon.co.uk",
   "payments.amazon.com",
+  "payments.amazon.de",
+  "paypal.ca",
+  "paypal.co.uk",
   "paypal.com",
+  "paypal.com.au",
+  "paypal.de",
+  "paypal.es",
+  "paypal.fr",
+  "paypal.it",
+  "paypal.nl",
+  "shop.app",
   "stripe.com",
   "worldpay.com",
 ]
