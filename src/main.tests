@@ -358,3 +358,27 @@ test "payment pages outside .com, and in apps, earn nothing" with scenarios {
     ]
   })
 }
+
+test "a payment page earns nothing when its address is percent-encoded" with scenarios {
+  with_example(() => {
+    rows = """
+      time,type,customer,channel,referrer,order,amount
+      2026-03-01T09:00:00Z,click,ann,blog,https%3A%2F%2Fblog.example%2F%3Ffrom%3Dpaypal.com,,
+      2026-03-08T09:00:00Z,click,ann,marketplace,https://shop.app/,,
+      2026-03-08T09:10:00Z,click,ann,referral,https%3A%2F%2Fwww.paypal.com%2F,,
+      2026-03-08T09:11:00Z,click,ann,referral,HTTP%3a%2f%2fcheckout.stripe.com%3A443%2Foff%3D10%,,
+      2026-03-08T09:12:00Z,click,ann,https%3A%2F%2Fklarna.com,,,
+      2026-03-08T09:21:00Z,order,ann,,,1,90.00
+      """
+
+    write_file("e.csv", rows)
+    write_file("own.json", `{"not_payment_hosts": ["shop.app"]}`)
+    expect earnings("--rules own.json e.csv") == [
+      "blog 90.00 0.00 30.00",
+      "marketplace 0.00 90.00 60.00",
+      "referral - - - from a payment page",
+      "referral - - - from a payment page",
+      "https%3a%2f%2fklarna.com - - - from a payment page",
+    ]
+  })
+}
