@@ -8,11 +8,11 @@ import ./worlds { pick }
 
 const payment_sites = ["paypal.com", "www.paypal.com", "checkout.stripe.com", "pay.google.com"]
 const other_sites = ["blog.example", "www.google.com", "notpaypal.com", "paypal.com.blog.example"]
+const starts = ["", "", "//", "https://", "HTTP://", "https://ann:secret@"]
 
 // What follows the host may name any other site.
-fn make_address(edit rng: random.Rng, site: Str) -> Text {
+fn make_address(edit rng: random.Rng, start: Str, site: Str) -> Text {
   other = pick(edit rng, pick(edit rng, [payment_sites, other_sites]))
-  start = pick(edit rng, ["", "", "//", "https://", "HTTP://", "https://ann:secret@"])
   host = if rng.below(2) == 0 { Text(site) } else { site.upper_ascii() }
   port = pick(edit rng, ["", "", ".", ":443"])
   rest = pick(edit rng, ["", "/", "/of/", "?back=https://", "/?q=a b ", "#", "/?to=ann@"])
@@ -55,7 +55,7 @@ fn earns(channel: Str, referrer: Str) -> Bool {
 test "a payment site never earns, however it's written" (seed: u64) {
   var rng = random.new(seed)
   for site in payment_sites {
-    written = add_label(edit rng, make_address(edit rng, site))
+    written = add_label(edit rng, make_address(edit rng, pick(edit rng, starts), site))
     expect (written, earns(written, ""), earns("referral", written)) == (written, false, false)
   }
 }
@@ -63,7 +63,36 @@ test "a payment site never earns, however it's written" (seed: u64) {
 test "any other site earns, whatever else its address names" (seed: u64) {
   var rng = random.new(seed)
   for site in other_sites {
-    written = add_label(edit rng, make_address(edit rng, site))
+    written = add_label(edit rng, make_address(edit rng, pick(edit rng, starts), site))
     expect (written, earns(written, ""), earns("referral", written)) == (written, true, true)
+  }
+}
+
+// Encoders differ in the case of their escapes, and in how much else they escape.
+fn encode(edit rng: random.Rng, address: Str) -> Text {
+  (scheme, some(rest)) = address.cut_text("://") else panic("it has a scheme")
+  var encoded = "{scheme}{pick(edit rng, ["%3A%2F%2F", "%3a%2f%2f", "%3a%2F%2f"])}"
+  for byte in rest.bytes {
+    is_kept = rng.below(if byte.is_letter() or byte == '.' { 8 } else { 2 }) > 0
+    escape = "%{Int(byte).hex(2)}"
+    encoded.add(
+      if is_kept { "{Char(byte)}" } else { pick(edit rng, [escape, escape.upper_ascii()]) }
+    )
+  }
+
+  encoded
+}
+
+test "an encoded address earns just when its site does, even with a bad escape" (seed: u64) {
+  var rng = random.new(seed)
+  for site in payment_sites[..] + other_sites[..] {
+    start = pick(edit rng, ["https://", "HTTP://", "https://ann:secret@", "android-app://"])
+    address = encode(edit rng, make_address(edit rng, start, site))
+    damage = pick(edit rng, ["", "", "%", "%2", "%zz", "%FF", "%E2%82"])
+    should_earn = other_sites.has(site)
+    for written in [address + damage, add_label(edit rng, address + damage)] {
+      expect (written, earns(written, ""), earns("referral", written))
+        == (written, should_earn, should_earn)
+    }
   }
 }
