@@ -21,7 +21,8 @@
 ## Rules that must always hold
 1. Under every method, an order's shares add up to its value, to the cent.
 2. A contact after the purchase, or beyond its channel's time limit, earns nothing.
-3. A payment page never earns credit for sending the buyer back to the shop.
+3. A payment page never earns credit for sending the buyer back to the shop, whether its address is
+   plain or encoded.
 4. A return takes back exactly its amount, only from the channels that received the order's credit,
    and never more from one than it received.
 5. A contact that came before one purchase earns nothing from the buyer's later ones.
@@ -36,6 +37,9 @@
 - A contact comes from a payment page if the first host in its referrer, or in its channel's name,
   is a payment host or a subdomain of one. That covers a whole URL, `paypal.com / referral` and
   `Referral: paypal.com`, but not `blog.example/?from=paypal.com`, or a channel named just `paypal`.
+- An address whose own `://` is written `%3A%2F%2F`, in any case, is decoded once to find its host.
+  That holds for any scheme, and after a label. The host ends at a bad escape, if it hasn't already.
+  An address with no scheme, such as `paypal.com%2Fpay`, isn't decoded.
 - Shares are rounded down for each contact. The cents left over go to the contacts that lost most by
   that, and to the earlier of two that lost the same.
 - Returns have no time limit. They're applied oldest first, or smallest first at the same instant,

@@ -49,7 +49,7 @@ and unknown columns are ignored. Every row needs a `time` with its zone, such as
 
 | `type` | Other columns |
 |-|-|
-| `view`, `click` or `email` | `customer`, `channel`, and optionally `referrer`, a URL or a host |
+| `view`, `click` or `email` | `customer`, `channel`, and optionally `referrer`, a URL (which may be percent-encoded) or a host |
 | `order` | `customer`, `order` (its id), `amount`, such as `19.90`, and optionally `currency` |
 | `return` | `order`, the `amount` that was refunded, with no minus sign, and optionally `currency` |
 
@@ -97,7 +97,8 @@ any input that isn't refused.
 - A contact earns nothing from it if it came after it, is beyond its time limit, or came at or
   before the time of an earlier order by that customer.
 - A contact earns nothing if the host in its referrer or in its channel's name is a listed payment
-  host, or a subdomain of one. Finding that host, and what's on the list, are only tested.
+  host, or a subdomain of one. Finding that host, in a plain or an encoded address, and what's on
+  the list, are only tested.
 - Every other contact of that customer is on its path, oldest first. First contact gives everything
   to the earliest of them, and last contact to the latest. Which of several at the same instant
   that is, is only tested.

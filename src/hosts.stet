@@ -2,11 +2,46 @@
 import unicode
 
 // Returns the host in a web address, in lower case. The address may be a bare host, and may have a
-// label around it, as in "paypal.com / referral" or "Referral: paypal.com".
+// label around it, as in "paypal.com / referral" or "Referral: paypal.com". It may also be
+// percent-encoded, as in "https%3A%2F%2Fpaypal.com".
 //
 // This doesn't use a strict URL parser, because exports are full of addresses that one would
 // refuse, and a stray space in the query mustn't hide a payment page.
 pub fn host_of(address: Str) -> Text {
+  if not is_encoded(address) { return plain_host_of(address) }
+
+  // A bad escape may follow the host directly, as when an export cuts the address short.
+  plain_host_of(decode(address)).cut_text(bad_escape).0.trim_suffix(".")
+}
+
+// An encoded address that comes after a plain one, as in its query, doesn't count.
+fn is_encoded(address: Str) -> Bool {
+  start = address.cut('.').0
+  start.has('%')
+    and start.lower_ascii().cut_text("%3a%2f%2f") is (scheme, some(_))
+    and not scheme.contains("://")
+}
+
+const bad_escape = "\u{fffd}"  // As utf8_lossy writes the bytes that aren't UTF-8.
+
+// percent_decode would refuse the whole address for one bad escape.
+fn decode(address: Str) -> Text {
+  pieces = address.bytes.split('%').list()
+  var decoded = copy pieces[0]
+  for piece in pieces[1..] {
+    if piece.size >= 2 and piece[..2].parse_digits(16) is some(byte) {
+      decoded.push(u8(byte))
+      decoded.extend(piece[2..])
+    } else {
+      decoded.extend(bad_escape)
+      decoded.extend(piece)
+    }
+  }
+
+  decoded.utf8_lossy()
+}
+
+fn plain_host_of(address: Str) -> Text {
   (before_at, after_at) = authority_in(address).cut_last('@')
   with_port = after_at else before_at
   host = with_port.split(':').first_where(part => part.has('.')) else with_port.cut(':').0

@@ -20,9 +20,23 @@ expect host_of("") == ""
 expect host_of("https://paypal.com@blog.example/") == "blog.example"
 expect host_of("blog.example/?from=https://paypal.com") == "blog.example"
 
-test "any text has a host, which is part of it" (address: Text) {
-  expect address.lower_ascii().contains(host_of(address))
+test "any text has a host, which is part of it once it's decoded" (text: Text) {
+  address = each("", "https%3A%2F%2F") + text
+  plain = if is_encoded(address) { decode(address) } else { address }
+  expect plain.lower_ascii().contains(host_of(address))
 }
+
+test "decoding undoes any encoding" (text: Text) { expect decode(text.percent_encode()) == text }
+
+// An address is decoded only once, and only if its own "://" is encoded.
+expect host_of("https%3A%2F%2Fpaypal%252Ecom%2F") == "paypal%2ecom"
+expect host_of("https%3A%2F%2Fpaypal.com%252F.blog.example") == "paypal.com%2f.blog.example"
+expect host_of("https://a%2Fb@paypal.com/?back=https%3A%2F%2Fshop.example") == "paypal.com"
+expect host_of("https://a%3A%2F%2Fb@paypal.com/") == "paypal.com"
+expect host_of("blog.example/?from=https%3A%2F%2Fpaypal.com") == "blog.example"
+
+// A bad escape before the host doesn't hide it.
+expect host_of("https%3A%2F%2Fann%zz%40paypal.com") == "paypal.com"
 
 test "a domain covers its subdomains, and not names that only look like it" {
   domains = Set.of<Text>(["paypal.com", "pay.google.com"])
