@@ -382,3 +382,38 @@ test "a payment page earns nothing when its address is percent-encoded" with sce
     ]
   })
 }
+
+test "a heading that only resembles referrer is ignored, with a warning" with scenarios {
+  with_example(() => {
+    rows = """
+      time,type,customer,channel,Referrer URL,order,amount
+      2026-03-01T09:00:00Z,click,ann,search,,,
+      2026-03-08T09:00:00Z,click,ann,referral,https://www.paypal.com/,,
+      2026-03-08T09:21:00Z,order,ann,,,1,90.00
+      """
+
+    write_file("e.csv", rows)
+    expect earnings("e.csv") == ["search 90.00 0.00 30.00", "referral 0.00 90.00 60.00"]
+    expect report_on("e.csv").stderr
+      == "road: warning: e.csv has no referrer column, and \"Referrer URL\" is ignored, so payment pages may earn credit\n"
+  })
+}
+
+test "a rule for a misspelled channel changes nothing, and gets a warning" with scenarios {
+  with_example(() => {
+    rows = """
+      time,type,customer,channel,referrer,order,amount
+      2026-03-01T09:00:00Z,view,ann,display,,,
+      2026-03-08T09:00:00Z,order,ann,,,1,90.00
+      """
+
+    write_file("e.csv", rows)
+    write_file("own.json", `{"channels": {"dispaly": {"view_limit": "1d"}}}`)
+    shown = report_on("--rules own.json e.csv")
+    expect has_row(shown.stdout, "display 30d 90.00 90.00 90.00 90.00")
+    expect shown == CommandResult {
+      stdout: report_on("e.csv").stdout,
+      stderr: "road: warning: the rules list the channel \"dispaly\", but no contact has it\n",
+    }
+  })
+}
