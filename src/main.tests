@@ -1,5 +1,7 @@
 // These tests run the real main on a simulated machine.
+import random
 import server/scenarios { CommandResult, run_command, start_command, write_file }
+import ./worlds { pick }
 
 const example_contacts: Str = embed "../example/contacts.csv"
 const example_orders: Str = embed "../example/orders.csv"
@@ -415,5 +417,56 @@ test "a rule for a misspelled channel changes nothing, and gets a warning" with 
       stdout: report_on("e.csv").stdout,
       stderr: "road: warning: the rules list the channel \"dispaly\", but no contact has it\n",
     }
+  })
+}
+
+fn some_of(edit rng: random.Rng, names: [Str]) -> List<Text> {
+  rng.sample(names.map(name => Text(name)), rng.below(names.size + 1))
+}
+
+// What the warnings have in quotes, each with what comes before it.
+fn quoted_in(stderr: Str) -> List<Text> { stderr.lines().map(line => Text(line.cut_last('"').0)) }
+
+test "each heading that may be a file's referrer is named" (seed: u64) with scenarios {
+  var rng = random.new(seed)
+  with_example(() => {
+    lookalikes = ["Referrer URL", " HTTP_REFERER ", "ReFeR", "page.referrer", "Preferred"]
+    var expected = List<Text>()
+    for file in ["a.csv", "b.csv"] {
+      near = some_of(edit rng, lookalikes)
+      exact = pick(edit rng, ["", "", "referrer", " Referer"])
+      write_file(file, "time,type,ref,{near.join(",")},{exact},note\n")
+      if not exact.is_empty() { continue }
+      expected += near.map(name => "road: warning: {file} has no referrer column, and \"{name}")
+    }
+
+    write_sales(sale_rows("1", "5", []))
+    shown = report_on("a.csv in.csv b.csv")
+    expect shown.exit_code == 0 and quoted_in(shown.stderr) == expected
+  })
+}
+
+test "just the channels in the rules that no contact has are named" (seed: u64) with scenarios {
+  var rng = random.new(seed)
+  with_example(() => {
+    names = ["a", "ab", "b", "c d", "paypal.com"]
+    listed = some_of(edit rng, names)
+    settings = listed.map(name => "\" {name.upper_ascii()}\": \{}").join(", ")
+    write_file("own.json", "\{\"channels\": \{{settings}}}")
+
+    // A contact has its channel even if it earns nothing, or is someone else's.
+    used = some_of(edit rng, names)
+    var rows = sale_rows("1", "5", [])
+    for name in used {
+      year = pick(edit rng, [2020, 2026, 2030])
+      rows.add("{year}-03-19T00:00:00Z,view,{rng.below(3)},{name},,\n")
+    }
+
+    write_sales(rows)
+    shown = report_on("--rules own.json in.csv")
+    expect shown.exit_code == 0
+    expect quoted_in(shown.stderr) == listed
+      .filter(name => not used.has(name))
+      .map(name => "road: warning: the rules list the channel \"{name}")
   })
 }
