@@ -12,9 +12,6 @@
   misstate revenue, so we refuse the input and name both rows, even if that order isn't in it.
 - **Is a channel that names a payment host ever real advertising, as `display / klarna.com` may
   be?** We assume not, so it earns nothing unless that host is in `not_payment_hosts`.
-- **Should a name that matches nothing get a warning?** It gets none. A column headed `Referrer URL`
-  is ignored, so its payment pages earn credit. A channel that's misspelled in the rules keeps the
-  default limit, which only the report's "Time limit" column shows.
 - **May a channel's views count for longer than its clicks?** We assume so, if its own `view_limit`
   says that. We could refuse such rules, or cut it to the channel's limit, as we do the file's.
 

@@ -57,6 +57,9 @@ A line break in a cell of one of those columns is refused, since it means that a
 swallowed rows. In a heading or any other column, such as a note, it's allowed, and one warning says
 how many rows have one and where the first starts.
 
+If a file has no `referrer` (or `referer`) column, each heading that contains "refer", such as
+`Referrer URL`, gets a warning. That column is still ignored, so rename it to have it read.
+
 Nothing is converted, so the input is refused if its orders and returns name more than one currency,
 in any of the files. Even a repeated row counts, and so does a return of an unknown order. Case and
 surrounding spaces don't matter, an empty cell names none, and a contact's currency is ignored.
@@ -74,6 +77,9 @@ optional, and lengths of time are written as `"30d"`, `"12h"` or `"1d12h"`.
 | `half_life` | The time in which a fading weight halves | 7 days |
 | `payment_hosts` | Hosts to add to the list of payment pages | PayPal, Stripe, Klarna and [others](src/policy.stet) |
 | `not_payment_hosts` | Hosts to take off that list, as when you advertise on one | none |
+
+A channel that's listed here, but that no contact in the input has, gets a warning, since it may be
+misspelled.
 
 No list of payment pages is complete, so a shop must add its own to `payment_hosts`, such as its
 buyers' banks. Until then, they earn credit like any other referral.

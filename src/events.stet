@@ -24,7 +24,8 @@ pub data BadInput { place: Place, problem: Text }
 // What a file has that's allowed, but may be a mistake.
 pub data Doubts {
   file: Text,
-  multiline_rows: List<Int> = [],  // The line on which each starts.
+  multiline_rows: List<Int> = [],       // The line on which each starts.
+  possible_referrers: List<Text> = [],  // Headings that were ignored, if there's no referrer.
 }
 
 type BadRow { problem: Text }
@@ -52,6 +53,10 @@ pub fn read_each<E>(file: Str, text: Str, handle: fn(take Event, Int) fails E) -
     has_header = next_row(edit reader, Map(), edit doubts)
     header = parse_header(if has_header { reader.row } else { [] }) catch bad {
       fail BadInput { place: Place { file, line: reader.line }, problem: bad.problem }
+    }
+
+    if not header.positions.has(:referrer) {
+      doubts.possible_referrers = reader.row.filter(name => name.lower_ascii().contains("refer"))
     }
 
     while next_row(edit reader, header.positions, edit doubts) {

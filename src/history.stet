@@ -38,7 +38,25 @@ pub fn History.warnings(self) -> List<Text> {
     warnings.push("found {rows} with a line break in a cell, {danger}. The first starts at {place}")
   }
 
+  for each in @doubts {
+    for heading in each.possible_referrers {
+      danger = "so payment pages may earn credit"
+      warnings.push("{each.file} has no referrer column, and \"{heading}\" is ignored, {danger}")
+    }
+  }
+
   warnings
+}
+
+// Returns those of the channels that no contact has.
+pub fn History.unused(self, channels: [Text]) -> List<Text> {
+  var unseen = Set.of(channels)
+  for _, customer in @customers {
+    if unseen.is_empty() { break }
+    for contact in customer.contacts { _ = unseen.swap_remove(contact.channel) }
+  }
+
+  channels.filter(channel => unseen.has(channel))
 }
 
 data OrderRow { customer: Text, order: Order, place: Place, returned: Money = 0 }

@@ -57,20 +57,25 @@ fn run(options: Options) -> Text {
 
   match options.command {
     :report(files, wanted) =>
-      report.render(summary.summarize(load_history(files), policy), policy, wanted.paths)
-    :order(id, files) => explain.render(load_history(files), id, policy)
+      report.render(summary.summarize(load_history(files, policy), policy), policy, wanted.paths)
+    :order(id, files) => explain.render(load_history(files, policy), id, policy)
   }
 }
 
-fn load_history(files: [cli.File]) -> History {
+fn load_history(files: [cli.File], policy: Policy) -> History {
   var collector = Collector()
   for file in files { collector.add_file(file.text(), io.read_text(file.path())) }
   history = collector.finish()
-  for warning in history.warnings() {
-    io.print_error("road: warning: {system.unquoted_line(warning)}")
+  for warning in history.warnings() { warn(warning) }
+  for channel in history.unused(policy.channel_limits.keys()) {
+    warn("the rules list the channel \"{channel}\", but no contact has it")
   }
 
   history
+}
+
+fn warn(message: Str) {
+  io.print_error("road: warning: {system.unquoted_line(message)}")
 }
 
 fn report_error(exit_code: u8, message: Str) -> u8 {
