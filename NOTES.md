@@ -1,19 +1,7 @@
 # Notes
 
 ## Open questions about the spec
-- **May one contact earn from several orders?** We assume not. A repeat buyer's path starts after
-  their previous order, even if that order was returned, or was free. So a free sample uses up the
-  path, and a paid order a minute later goes to `(no contact)`. We could pass over free orders.
-- **Who earns an order that no contact led to?** We give it to a row named `(no contact)`, so that
-  the shares still add up.
-- **What are the time limits, and how fast does weight fade?** The spec gives no numbers. They are
-  settings, and default to a limit of 30 days and a half-life of 7 days.
-- **Are two returns with the same order, time and amount one return or two?** Either guess could
-  misstate revenue, so we refuse the input and name both rows, even if that order isn't in it.
-- **Is a channel that names a payment host ever real advertising, as `display / klarna.com` may
-  be?** We assume not, so it earns nothing unless that host is in `not_payment_hosts`.
-- **May a channel's views count for longer than its clicks?** We assume so, if its own `view_limit`
-  says that. We could refuse such rules, or cut it to the channel's limit, as we do the file's.
+None.
 
 ## Rules that must always hold
 1. Under every method, an order's shares add up to its value, to the cent.
@@ -29,11 +17,15 @@
 9. Amounts that are marked with different currencies are never added together.
 
 ## Other rules
+- A path starts after the buyer's previous order, even a free or a returned one.
+- An order with an empty path goes to `(no contact)`.
+- The time limit is 30 days and the half-life is 7 days, unless the rules say otherwise.
 - A contact at the very instant of the order counts, and so does one exactly at its time limit.
 - Times are read to the microsecond, and any further digits are dropped.
 - A contact comes from a payment page if the first host in its referrer, or in its channel's name,
   is a payment host or a subdomain of one. That covers a whole URL, `paypal.com / referral` and
   `Referral: paypal.com`, but not `blog.example/?from=paypal.com`, or a channel named just `paypal`.
+- So `display / klarna.com` earns nothing, unless that host is in `not_payment_hosts`.
 - An address whose own `://` is written `%3A%2F%2F`, in any case, is decoded once to find its host.
   That holds for any scheme, and after a label. The host ends at a bad escape, if it hasn't already.
   An address with no scheme, such as `paypal.com%2Fpay`, isn't decoded.
@@ -49,10 +41,11 @@
   One order id with two different times, customers or amounts is refused.
 - A return is refused if it's earlier than its order, or more than is left of it. Its customer
   column is ignored, since gifts are returned too.
+- Two returns with the same order, time and amount are refused, even if that order isn't in the input.
 - A return of an order that isn't in the input takes nothing back, and is reported.
 - All the amounts in the input have to add up to at most 92,233,720,368,547,758.07.
 - A channel with no `view_limit` of its own gives views the shorter of its limit and the file's
-  `view_limit`.
+  `view_limit`. Its own `view_limit` may be longer than its `limit`.
 - Disputed paths with the same amount are listed by their channels' names. A path with nothing in
   dispute isn't listed.
 - A contact whose channel is named `(no contact)` is refused.

@@ -11,6 +11,9 @@ A path holds the buyer's contacts since their previous order, apart from those b
 channel's time limit and false referrals from payment pages. An order with an empty path is listed
 under `(no contact)`.
 
+Even a free or a returned order ends a path. If you don't want a free sample or a replacement to use
+up the contacts before it, leave those orders out of the input.
+
 ## Running it
 
 Build it with `stet release -o out/road`, and then try the example:

@@ -24,3 +24,12 @@ test "contacts at the same instant go by kind and then by channel, and count onc
   contacts = [click("b", day(1)), click("a", day(1)), view("z", day(1)), click("b", day(1))]
   expect paths_of(Customer(contacts, [order_on("X", 2)])) == ["X: z a b"]
 }
+
+test "even a free or a returned order uses up the contacts before it" {
+  first = each(
+    Order { ..order_on("X", 2), amount: 0 },
+    Order { ..order_on("X", 2), returns: [orders.Return { at: day(2), amount: 10 }] },
+  )
+
+  expect paths_of(Customer([click("a", day(1))], [first, order_on("Y", 3)])) == ["X: a", "Y: -"]
+}

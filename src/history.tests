@@ -74,6 +74,11 @@ test "a repeated return is refused, whatever lies between its two rows" {
     .starts_with("2.csv:4: this repeats the return at 2.csv:2.")
 }
 
+test "a repeated return is refused, even if its order isn't in the input" {
+  expect problem_in(["return,{day(7)},,B,1,", "return,{day(7)},,B,1,"])
+    .starts_with("2.csv:2: this repeats the return at 1.csv:2.")
+}
+
 test "returns count toward the limit on amounts, and a repeated order doesn't" {
   largest = "order,{day(5)},bo,B,92233720368547758.07,"
   expect problem_in([largest, largest]) == "no problem"

@@ -60,3 +60,9 @@ test "the rest of a large site sends real buyers" {
   expect not is_false_referral(each("www.google.com", "www.amazon.com", "www.shopify.com", ""))
   expect not is_false_referral(each("www.amazon.co.uk", "www.amazon.de", "myshop.app", "paypal"))
 }
+
+test "advertising on a payment host earns only once that host is off the list" {
+  advert = click("display / klarna.com", day(1))
+  expect Policy {}.is_payment_referral(advert)
+  expect not rules_file.parse(`{"not_payment_hosts": ["klarna.com"]}`).is_payment_referral(advert)
+}

@@ -22,6 +22,11 @@ test "with no view_limit, views get their channel's limit" {
   expect parsed.limits_of("long") == Limits { usual: 2000h, view: 2000h }
 }
 
+test "a channel's own view_limit may be longer than its limit" {
+  parsed = parse(`{"channels": {"seen": {"limit": "1h", "view_limit": "2h"}}}`)
+  expect parsed.limits_of("seen") == Limits { usual: 1h, view: 2h }
+}
+
 test "payment hosts can be added to the list, and taken off it" {
   parsed = parse(`{"payment_hosts": ["Pay.Bank.example"], "not_payment_hosts": ["klarna.com"]}`)
   expect parsed.payment_hosts.has("pay.bank.example") and parsed.payment_hosts.has("paypal.com")
