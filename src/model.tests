@@ -29,7 +29,7 @@ pub fn is_payment(settings: Settings, touch: Touch) -> Bool {
     :unknown | :blog => false
     :klarna => not settings.drops_klarna
     :bank => settings.adds_bank
-    :paypal => true
+    :encoded_stripe | :paypal | :paypal_de => true
   }
 }
 

@@ -9,9 +9,11 @@ pub const kinds = ["view", "email", "click"]  // As contacts at the same instant
 pub table Referrer | address: Str {
   unknown          | ""
   blog             | "blog.example/?from=paypal.com"
+  encoded_stripe   | "https%3A%2F%2Fcheckout.stripe.com%2Fpay"
   klarna           | "Klarna.com"
   bank             | "https://pay.bank.example/confirm"
   paypal           | "https://www.paypal.com/pay"
+  paypal_de        | "https://www.paypal.de/checkoutnow"
 }
 
 pub data Touch { buyer: Int, at: Int, kind: Int, channel: Int, referrer: Referrer }

@@ -40,3 +40,19 @@ grep -q "^Total .* $net  *$net  *$net\$" report
 
 "$PROGRAM" order C events.csv > order
 [ "$(grep -c ' click ' order)" = 200000 ]
+
+# Many channels in the rules that no contact has, and many rows that run over lines.
+awk 'BEGIN {
+  printf "{\"channels\": {\"channel 0\": {}"
+  for (i = 0; i < 20000; i++) printf ", \"unused %d\": {}", i
+  print "}}"
+}' > rules.json
+awk 'BEGIN {
+  print "time,type,customer,order,amount,currency,note"
+  for (i = 0; i < 100000; i++) printf "2026-03-01T00:00:00Z,order,n%d,N%d,0,EUR,\"a\nb\"\n", i, i
+}' > notes.csv
+
+"$PROGRAM" report --rules rules.json events.csv notes.csv > report 2> warnings
+grep -q "^Net revenue  *$net\$" report
+grep -q 'found 100,*000 rows with a line break.* notes.csv:2$' warnings
+[ "$(grep -c 'no contact has it' warnings)" = 20000 ]
