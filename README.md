@@ -56,9 +56,9 @@ and unknown columns are ignored. Every row needs a `time` with its zone, such as
 | `order` | `customer`, `order` (its id), `amount`, such as `19.90`, and optionally `currency` |
 | `return` | `order`, the `amount` that was refunded, with no minus sign, and optionally `currency` |
 
-A line break in a cell of one of those columns is refused, since it means that a stray quote has
-swallowed rows. In a heading or any other column, such as a note, it's allowed, and one warning says
-how many rows have one and where the first starts.
+A line break in a cell of any column that's read is refused, since a stray quote may have swallowed
+rows. In a heading or any other column, such as a note, it's allowed, and one warning says how many
+rows have one and where the first starts.
 
 If a file has no `referrer` (or `referer`) column, each heading that contains "refer", such as
 `Referrer URL`, gets a warning. That column is still ignored, so rename it to have it read.
@@ -81,7 +81,7 @@ optional, and lengths of time are written as `"30d"`, `"12h"` or `"1d12h"`.
 | `payment_hosts` | Hosts to add to the list of payment pages | PayPal, Stripe, Klarna and [others](src/policy.stet) |
 | `not_payment_hosts` | Hosts to take off that list, as when you advertise on one | none |
 
-A channel that's listed here, but that no contact in the input has, gets a warning, since it may be
+A channel that's in `channels`, but that no contact in the input has, gets a warning, since it may be
 misspelled.
 
 No list of payment pages is complete, so a shop must add its own to `payment_hosts`, such as its
@@ -126,9 +126,10 @@ any input that isn't refused.
   those counts is only tested.
 
 These are only tested: reading the files and the rules, that valid input is accepted and wrong input
-refused, the sizes of the fading weights, who gets a cent that's left over, that returns are applied
-oldest first, that the order of rows and files doesn't matter, "Would claim", the disputed paths,
-and the printing. Every word and figure that `report` and `order` print is compared with an
-independent model's, on small generated histories with generated rules, half-lives and times.
+refused, that no line is swallowed in silence, the warnings, the sizes of the fading weights, who
+gets a cent that's left over, that returns are applied oldest first, that the order of rows and files
+doesn't matter, "Would claim", the disputed paths, and the printing. Apart from warnings and errors,
+every word and figure that `report` and `order` print is compared with an independent model's, on
+small generated histories with generated rules, half-lives and times.
 
 An order's returns are also checked against its value on every run, just before it's shared out.
