@@ -15,6 +15,10 @@ None.
 7. The order of the rows and files never changes the answer.
 8. No line of a file is swallowed by another row without a refusal or a warning.
 9. Amounts that are marked with different currencies are never added together.
+10. A closed period stays closed: adding events dated after it never changes its figures.
+11. Under every method, a channel's net over all the periods equals its credit in `report`, to the
+    cent.
+12. Each cent of spend appears in exactly one period, under its own channel.
 
 ## Other rules
 - A path starts after the buyer's previous order, even a free or a returned one.
@@ -43,15 +47,28 @@ None.
   column is ignored, since gifts are returned too.
 - Two returns with the same order, time and amount are refused, even if that order isn't in the input.
 - A return of an order that isn't in the input takes nothing back, and is reported.
-- All the amounts in the input have to add up to at most 92,233,720,368,547,758.07.
+- All the amounts in the input, spend included, have to add up to at most
+  92,233,720,368,547,758.07.
 - A channel with no `view_limit` of its own gives views the shorter of its limit and the file's
   `view_limit`. Its own `view_limit` may be longer than its `limit`.
 - Disputed paths with the same amount are listed by their channels' names. A path with nothing in
   dispute isn't listed.
-- A contact whose channel is named `(no contact)` is refused.
+- A contact or a spend row whose channel is named `(no contact)` is refused.
 - A column that's read can't be there twice, and a row needs as many cells as the header.
 - Empty rows are skipped. A contact or an order with no customer is refused, so give each guest an
   id of their own.
 - A lone carriage return in a cell is a line break too. A line break is refused or warned of even at
   a cell's edge, in a row that's otherwise empty, or in a column that the row's type doesn't use.
 - Currencies are compared by name, so `EUR` and `€` are two.
+- A day starts at its first midnight. Where the clocks then go back into the day before, as in
+  St. John's until 2010, the repeated hour stays in the new day, so that a closed period can't reopen.
+- A zone's name has to match in case. Its clocks come from a copy of the IANA database that's built
+  into the program, and not from the machine.
+- Periods stay within the years 0 to 9999, so the first and the last take any time beyond them.
+- A free order, a return of 0.00 and a spend of 0.00 each list their period and their channels.
+- A spend row's customer, order and referrer are ignored.
+- Three equal spend rows are two repeats. One instant is the same time at any offset, but a date
+  alone is never the same time as an instant.
+- Any contact spares its channel the warning about spend, even one that earns nothing.
+- In the tables, a ROAS has thousands separators, as amounts do.
+- A control character in a channel's name is printed as U+FFFD, in CSV too.
