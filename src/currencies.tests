@@ -11,11 +11,12 @@ const spellings: List<List<Text>> = [["EUR", "eur", " Eur\u{a0}"], ["JPY"], ["Р
 // A row with an amount, and which currency it's marked with.
 data Mark { place: Text, currency: Int, written: Text }
 
-// Has a repeated order and a return of an unknown one, which take no part in the figures.
+// Has spend, a repeated order and a return of an unknown one, which take no part in the report.
 fn make_rows(edit rng: random.Rng) -> List<Text> {
   var rows = make_world(edit rng, :any_time).rows()
   rows += List.filled(2, Text("2026-03-01T00:00:00Z,order,ann,,,twice,5"))
   rows.push("2026-03-01T00:00:00Z,return,,,,unknown,5")
+  rows += ["2026-03-01,spend,,a,,,5", "2026-03-01T00:00:00Z,spend,,b,,,0"]
   rng.shuffle(edit rows)
   rows
 }
@@ -26,7 +27,7 @@ fn load(files: [List<Text>]) -> History {
   collector.finish()
 }
 
-test "input is refused just when its orders and returns name two currencies" (seed: u64) {
+test "input is refused just when its amounts name two currencies" (seed: u64) {
   var rng = random.new(seed)
   rows = make_rows(edit rng)
   var files = List.filled(3, List.filled(1, Text("{worlds.header},currency"))), marks = List<Mark>()

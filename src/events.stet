@@ -1,16 +1,18 @@
-// Reads views, clicks, emails, orders and returns from CSV.
+// Reads views, clicks, emails, orders, returns and spend from CSV.
 import csv
 import time
 import unicode
 import ./contacts { Contact, Kind, no_contact }
 import ./hosts
 import ./orders { Amount, Money, Order, Return }
+import ./spending { Spend, When }
 
 // A currency is as its row writes it, and is empty if the row names none.
 pub type Event =
   | contacted(customer: Text, contact: Contact)
   | ordered(customer: Text, order: Order, currency: Text)
   | returned(order_id: Text, refund: Return, currency: Text)
+  | spent(spend: Spend, currency: Text)
 
 // A line of an input file.
 pub data Place { file: Text, line: Int }
@@ -127,8 +129,11 @@ fn parse_row(row: Row) -> Event {
   }
 
   written_type = required(row, :kind)
+  name = written_type.lower_ascii()
+  if name == "spend" { return :spent(parse_spend(row), cell(row, :currency)) }
+
   at = parse_time(required(row, :at))
-  match written_type.lower_ascii() {
+  match name {
     "order" => {
       order = Order { id: required(row, :order), at, amount: parse_amount(required(row, :amount)) }
 
@@ -139,15 +144,23 @@ fn parse_row(row: Row) -> Event {
       refund = Return { at, amount: parse_amount(required(row, :amount)) }
       :returned(order_id, refund, cell(row, :currency))
     }
-    name => {
+    else => {
       kind = Kind.from_name(name) else fail BadRow {
-        problem: "the type \"{written_type}\" isn't view, click, email, order or return",
+        problem: "the type \"{written_type}\" isn't view, click, email, order, return or spend",
       }
 
       channel = parse_channel(required(row, :channel))
       referrer = hosts.host_of(cell(row, :referrer))
       :contacted(required(row, :customer), Contact { at, kind, channel, referrer })
     }
+  }
+}
+
+fn parse_spend(row: Row) -> Spend {
+  Spend {
+    when: parse_date_or_time(required(row, :at)),
+    channel: parse_channel(required(row, :channel)),
+    amount: parse_amount(required(row, :amount)),
   }
 }
 
@@ -177,6 +190,15 @@ fn parse_time(written: Str) -> Moment {
   time.parse(written) else fail BadRow {
     problem: "\"{written}\" isn't a time with a zone, such as 2026-03-01T09:30:00Z",
   }
+}
+
+fn parse_date_or_time(written: Str) -> When {
+  if time.Date.parse(written) is some(date) { return :on(date) }
+  at = time.parse(written) else fail BadRow {
+    problem: "\"{written}\" isn't a date, such as 2026-03-01, or a time with a zone",
+  }
+
+  :at(at)
 }
 
 fn parse_amount(written: Str) -> Amount {

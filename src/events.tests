@@ -51,7 +51,10 @@ test "times are read to the microsecond" {
 
 test "a row that can't be understood is refused, with its line" {
   (row, problem) = each(
-    ("2026-03-01T09:30:00Z,visit,Ann,a,,,", `the type "visit" isn't view, click, email, order or`),
+    (
+      "2026-03-01T09:30:00Z,visit,Ann,a,,,",
+      `the type "visit" isn't view, click, email, order, return`,
+    ),
     ("2026-03-01T09:30:00,click,Ann,a,,,", `"2026-03-01T09:30:00" isn't a time with a zone`),
     ("2026-02-30T09:30:00Z,click,Ann,a,,,", `"2026-02-30T09:30:00Z" isn't a time with a zone`),
     ("2026-03-01T09:30:00Z,click,,a,,,", "this row has no customer"),
@@ -73,11 +76,45 @@ test "a row that can't be understood is refused, with its line" {
   expect problem_in("{header}{row}\n").starts_with("in.csv:2: {problem}")
 }
 
-test "a type that only resembles one of the five is refused, and not guessed at" {
+test "spend is read, with a time or with a date alone" {
+  text = """
+    {header}1970-01-02T01:00:00+01:00, Spend ,Ann,Paid Search,paypal.com,A-1,19.9
+     1970-01-03 ,spend,,radio,,,0
+    """
+
+  expect read_all(text) == [
+    :spent(Spend { when: :at(day(1)), channel: "paid search", amount: 19.90 }, ""),
+    :spent(Spend { when: :on(time.date(day(2))), channel: "radio", amount: 0 }, ""),
+  ]
+}
+
+test "a spend row is refused for what any other row would be" {
+  (row, problem) = each(
+    (",spend,,a,,,5", "this row has no time"),
+    ("2026-02-30,spend,,a,,,5", `"2026-02-30" isn't a date, such as 2026-03-01, or a time`),
+    ("2026-03,spend,,a,,,5", `"2026-03" isn't a date`),
+    ("2026-03-01T09:30:00,spend,,a,,,5", `"2026-03-01T09:30:00" isn't a date`),
+    ("2026-03-01,spend,,,,,5", "this row has no channel"),
+    ("2026-03-01,spend,,(No contact),,,5", "a channel can't be named (no contact)"),
+    ("2026-03-01,spend,,a,,,", "this row has no amount"),
+    ("2026-03-01,spend,,a,,,5.001", `"5.001" isn't an amount in whole cents`),
+    ("2026-03-01,spend,,a,,,-5", "the amount -5 is negative"),
+  )
+
+  expect problem_in("{header}{row}\n").starts_with("in.csv:2: {problem}")
+}
+
+test "no other row may have a date alone" {
+  kind = each("view", "click", "email", "order", "return")
+  expect problem_in("{header}2026-03-01,{kind},Ann,a,,A,5")
+    .starts_with(`in.csv:2: "2026-03-01" isn't a time with a zone`)
+}
+
+test "a type that only resembles one of the six is refused, and not guessed at" {
   written =
     each("refund", "returned", "returns", "purchase", "sale", "orders", "impression", "open")
   expect problem_in("{header}2026-03-01T09:30:00Z,{written},Ann,a,,A,5")
-    == "in.csv:2: the type \"{written}\" isn't view, click, email, order or return"
+    == "in.csv:2: the type \"{written}\" isn't view, click, email, order, return or spend"
 }
 
 test "a file with no header is refused" {

@@ -5,11 +5,13 @@ import ./customer { Customer }
 import ./display
 import ./events { BadInput, Doubts, Place }
 import ./orders { Figure, Money, Order, Return, cents_of, total_of }
+import ./spending { Spend }
 
 pub data History {
   customers: Map<Text, Customer>,
   // Returns of orders that aren't in the input, as when an export starts after the order.
   stray_returns: List<ReturnRow>,
+  spending: List<Spend>,  // Every row, even one that repeats another.
   repeated_rows: Int,
   doubts: List<Doubts>,  // One for each file.
 }
@@ -68,6 +70,7 @@ pub type Collector {
   contacts: Map<Text, List<Contact>> = Map(),
   orders: Map<Text, OrderRow> = Map(),
   returns: List<ReturnRow> = [],
+  spending: List<Spend> = [],
   repeated_orders: Int = 0,
   doubts: List<Doubts> = [],
   first_currency: CurrencyRow? = none,
@@ -91,6 +94,12 @@ pub fn Collector.add_file(edit self, file: Str, text: Str) {
       place = Place { file, line }
       @check_currency(currency, place)
       @add_return(ReturnRow { order_id, refund, place })
+    }
+    :spent(spend, currency) => {
+      place = Place { file, line }
+      @check_currency(currency, place)
+      @count_amount(spend.amount, place)
+      @spending.push(spend)
     }
   })
 
@@ -199,7 +208,13 @@ pub fn Collector.finish(take self) -> History {
   for _, theirs in @contacts { repeated_rows += theirs.size }
   customers = gather(take @contacts, group_by_buyer(orders))
   for _, customer in customers { repeated_rows -= customer.contacts.size }
-  History { customers, stray_returns, repeated_rows, doubts: take @doubts }
+  History {
+    customers,
+    stray_returns,
+    spending: take @spending,
+    repeated_rows,
+    doubts: take @doubts,
+  }
 }
 
 spec fn History.total(self, figure: Figure) -> Int {

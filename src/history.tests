@@ -86,6 +86,14 @@ test "returns count toward the limit on amounts, and a repeated order doesn't" {
     == "2.csv:2: the amounts are too large to add up"
 }
 
+test "every spend row is kept, and counts toward the limit on amounts" {
+  spend = "spend,2026-03-01,,,5,search"
+  history = history_of([spend, spend])
+  expect history.spending.size == 2 and history.warnings() == []
+  expect problem_in(["order,{day(5)},bo,B,92233720368547753.07,", spend, spend])
+    == "3.csv:2: the amounts are too large to add up"
+}
+
 test "ids that differ in case are different customers and orders" {
   history = history_of([order_a, "click,{day(1)},Ann,,,search\nreturn,{day(7)},,a,1,"])
   expect history.customers["ann"].contacts == [] and history.customers["Ann"].orders == []

@@ -470,3 +470,36 @@ test "just the channels in the rules that no contact has are named" (seed: u64) 
       .map(name => "road: warning: the rules list the channel \"{name}")
   })
 }
+
+test "report and order print what they would without the spend rows" with scenarios {
+  with_example(() => {
+    rows = """
+      time,type,customer,channel,order,amount
+      2026-03-01T09:00:00Z,click,ann,search,,
+      2026-03-02T09:00:00Z,spend,ann,social,,30.00
+      2026-03-02,spend,,search,,12.00
+      2026-03-03T09:00:00Z,order,ann,,1,80.00
+      """
+
+    write_file("e.csv", rows)
+    write_file("bare.csv", rows.lines().filter(row => not row.contains("spend")).join("\n"))
+    expect has_row(run_command("report e.csv").stdout, "Total 80.00 80.00 80.00 80.00")
+
+    // The rules list social, which still has no contact, and the second copy repeats the spend.
+    command = each("report", "order 1", "report --rules rules.json")
+    expect run_command("{command} e.csv") == run_command("{command} bare.csv")
+    expect run_command("{command} e.csv e.csv") == run_command("{command} bare.csv bare.csv")
+  })
+}
+
+test "spend in a second currency is refused" with scenarios {
+  with_example(() => {
+    order = "2026-03-03T09:00:00Z,order,ann,1,80.00,EUR"
+    write_file("orders.csv", "time,type,customer,order,amount,currency\n{order}\n")
+    write_file("spend.csv", "time,type,channel,amount,currency\n2026-03-02,spend,search,12.00,USD")
+    expect report_on("orders.csv spend.csv") == CommandResult {
+      exit_code: 1,
+      stderr: "road: spend.csv:2: this row is in USD, and can't be added to the one in EUR at orders.csv:2\n",
+    }
+  })
+}
