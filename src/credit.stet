@@ -131,6 +131,14 @@ fn after_returns(earned: [Money], refunds: [Return]) -> List<Money> {
   held
 }
 
+// Returns what an order's shares hold after one more return, given what they held before it.
+pub fn after_return(held: [ByMethod], amount: Amount) -> List<ByMethod> {
+  first = take_back(held.map(each => each.first), amount)
+  last = take_back(held.map(each => each.last), amount)
+  fading = take_back(held.map(each => each.fading), amount)
+  List.filled_by(held.size, i => ByMethod { first: first[i], last: last[i], fading: fading[i] })
+}
+
 fn take_back(held: [Money], amount: Amount) -> List<Money> {
   proved require every share in held { share >= 0 }
   proved require amount.units <= held.sum(share => share.units)
