@@ -14,6 +14,14 @@ pub data Line { spend: Money = 0, earned: ByMethod = ByMethod {}, returned: ByMe
 
 pub fn Line.net(self) -> ByMethod { @earned.minus(@returned) }
 
+pub fn Line.plus(self, other: Line) -> Line {
+  Line {
+    spend: @spend + other.spend,
+    earned: @earned.plus(other.earned),
+    returned: @returned.plus(other.returned),
+  }
+}
+
 pub data Period { ordered: Money = 0, returned: Money = 0, lines: Map<Text, Line> = Map() }
 
 // Each period is under its first day.

@@ -2,12 +2,16 @@
 import cli
 import io
 import system
+import tzdata
+import ./calendar { Calendar, Unit }
 import ./events { BadInput }
 import ./explain { NoSuchOrder }
 import ./history { Collector, History }
+import ./ledger
 import ./policy { Policy }
 import ./report
 import ./rules_file { BadRules }
+import ./statement
 import ./summary
 
 // Rebuilds the advertising contacts that led to each order, and shares out its revenue.
@@ -17,17 +21,26 @@ data Options {
 }
 
 type Command =
-  | report(files: Files, Report)   // show each channel's credit, and the most disputed paths
-  | order(id: Text, files: Files)  // show one order's path, and what each contact earned
+  | report(files: Files, Report)        // show each channel's credit, and the most disputed paths
+  | order(id: Text, files: Files)       // show one order's path, and what each contact earned
+  | statement(files: Files, Statement)  // show spend, net credit and ROAS by month or week
 
 data Report {
   paths: Size = 5,  // how many disputed paths to list
+}
+
+data Statement {
+  by: Unit = :month,   // the length of a period
+  zone: Text = "UTC",  // whose clocks the periods follow, such as Europe/Berlin
 }
 
 type Files = List<cli.File> where it.size > 0
 
 Options is cli.Cli { command as "COMMAND" }
 Report is cli.Cli { paths as "--paths N" }
+Statement is cli.Cli { by as "--by", zone as "--zone NAME" }
+
+data NoSuchZone { name: Text }
 
 fn main() -> u8 {
   options = cli.read<Options>("road") catch e { return cli.report(e) }
@@ -36,6 +49,8 @@ fn main() -> u8 {
       BadInput(bad) => report_error(1, "{bad.place}: {bad.problem}")
       NoSuchOrder(missing) => report_error(1, "there's no order {missing.id} in the input")
       BadRules(bad) => report_error(2, "in the rules: {bad.problem}")
+      NoSuchZone(unknown) =>
+        report_error(2, "the zone \"{unknown.name}\" isn't an IANA name, such as Europe/Berlin")
       io.Error(unreadable) => report_error(2, "{unreadable}")
     }
   }
@@ -59,7 +74,15 @@ fn run(options: Options) -> Text {
     :report(files, wanted) =>
       report.render(summary.summarize(load_history(files, policy), policy), policy, wanted.paths)
     :order(id, files) => explain.render(load_history(files, policy), id, policy)
+    :statement(files, wanted) => run_statement(files, wanted, policy)
   }
+}
+
+fn run_statement(files: [cli.File], wanted: Statement, policy: Policy) -> Text {
+  zone = tzdata.load(wanted.zone) else fail NoSuchZone { name: wanted.zone }
+  calendar = Calendar { unit: wanted.by, zone }
+  history = load_history(files, policy)
+  statement.render(ledger.draw_up(history, policy, calendar), calendar)
 }
 
 fn load_history(files: [cli.File], policy: Policy) -> History {

@@ -222,7 +222,7 @@ test "the largest amount is shared out, though the channels would claim twice th
 test "names in the input can't send control characters to the terminal" with scenarios {
   with_example(() => {
     write_sales(sale_rows("A\u{1b}", "1", ["a\u{1b}", "b"]))
-    shown = run_command(each("report in.csv", "order A\u{1b} in.csv"))
+    shown = run_command(each("report in.csv", "order A\u{1b} in.csv", "statement in.csv"))
     expect shown.exit_code == 0 and not shown.stdout.contains("\u{1b}")
   })
 }
@@ -253,12 +253,15 @@ test "a page about a payment provider sends real buyers" with scenarios {
   })
 }
 
-// Returns what `report` says of these files, having checked that `order` says the same.
+// Returns what `report` says of these files, having checked that the other commands say the same.
 fn report_on(files: Str) -> CommandResult {
   reported = run_command("report {files}")
-  explained = run_command("order 1 {files}")
-  expect (explained.exit_code, explained.stderr) == (reported.exit_code, reported.stderr)
-  if explained.exit_code != 0 { expect explained.stdout == "" }
+  for command in ["order 1", "statement"] {
+    other = run_command("{command} {files}")
+    expect (other.exit_code, other.stderr) == (reported.exit_code, reported.stderr)
+    if other.exit_code != 0 { expect other.stdout == "" }
+  }
+
   reported
 }
 

@@ -1,10 +1,13 @@
-// Compares every word and figure that `report` and `order` print with what the model expects.
+// Compares every word and figure that the three commands print with what the model expects.
 // Only the padding is ignored, which the examples in main.tests cover.
 import random
+import ./books { Books, make_books }
 import ./explain
+import ./ledger
 import ./methods { Method }
 import ./model { credit, net, parts_of, path_to }
 import ./rules_file
+import ./statement
 import ./worlds { Sale, Timing, Touch, World, channels, make_world, stamp }
 
 const titles = "First contact|Last contact|Fading weight"
@@ -16,7 +19,11 @@ fn unpadded(output: Str) -> List<Text> {
   })
 }
 
-fn money(cents: Int) -> Text { worlds.decimal(cents).with_commas() }
+fn signed(cents: Int) -> Text {
+  "{if cents < 0 { "-" } else { "" }}{worlds.decimal(cents.abs())}"
+}
+
+fn money(cents: Int) -> Text { signed(cents).with_commas() }
 
 fn cells(cents: fn(Method) -> Int) -> Text {
   [cents(:first), cents(:last), cents(:fading)].map(each => money(each)).join("|")
@@ -250,4 +257,60 @@ test "each order's explanation is the model's, with its rows in any order" (seed
     expect unpadded(explain.render(history, "{sale.id}", policy))
       == earned_lines(world, sale) + returned_lines(world, sale)
   }
+}
+
+fn period_name(shop: Books, period: Int) -> Text {
+  stamp(period * worlds.day).first_bytes(if shop.unit == :month { 7 } else { 10 })
+}
+
+fn net_in(shop: Books, period: Int, channel: Str, method: Method) -> Int {
+  shop.earned(period, channel, method) - shop.returned(period, channel, method)
+}
+
+fn ranked_in(shop: Books, period: Int) -> List<Text> {
+  listed = shop.channels_in(period).map(name => (-net_in(shop, period, name, :fading), name))
+  listed.sorted().map(each => each.1)
+}
+
+fn roas(net_cents: Int, spend: Int) -> Text? {
+  if spend == 0 { none } else { signed(try net_cents.mul_div(100, spend, :half_up)) }
+}
+
+// One row of a period's table, which adds up these channels.
+fn statement_row(shop: Books, period: Int, title: Str, names: [Text]) -> Text {
+  spend = names.sum(channel => shop.spend(period, channel))
+  figures = Method.all.map(method => {
+    cents = names.sum(channel => net_in(shop, period, channel, method))
+    "{money(cents)}|{(roas(cents, spend) else "-").with_commas()}"
+  })
+
+  "{title}|{money(spend)}|{figures.join("|")}"
+}
+
+fn statement_lines(shop: Books) -> List<Text> {
+  var lines = List<Text>()
+  for period in shop.periods() {
+    if not lines.is_empty() { lines.push("") }
+    ordered = money(shop.sales_in(period).sum(sale => sale.cents))
+    lines += [
+      "{period_name(shop, period)}: {ordered} ordered, {money(shop.refunded_in(period))} returned",
+      "Channel|Spend|First contact|ROAS|Last contact|ROAS|Fading weight|ROAS",
+    ]
+
+    names = ranked_in(shop, period)
+    for channel in names { lines.push(statement_row(shop, period, channel, [channel])) }
+    lines.push(statement_row(shop, period, "Total", names))
+  }
+
+  lines
+}
+
+test "the statement is the model's, with its rows in any order" (seed: u64) {
+  var rng = random.new(seed)
+  shop = make_books(edit rng, each(Timing.all))
+  var rows = shop.rows()
+  rng.shuffle(edit rows)
+  calendar = shop.calendar()
+  found = ledger.draw_up(model.load([rows]), rules_file.parse(shop.world.settings.json()), calendar)
+  expect unpadded(statement.render(found, calendar)) == statement_lines(shop)
 }

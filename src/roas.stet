@@ -1,0 +1,25 @@
+// The return on ad spend, which is net revenue divided by spend.
+import ./orders { Money }
+
+// Returns it with two decimals and no thousands separators, or none if nothing was spent.
+pub fn text(net: Money, spend: Money) -> Text? {
+  if spend == 0 { return none }
+  rounded = hundredths(net, spend)
+  size = if rounded < 0 { -rounded } else { rounded }
+  "{if rounded < 0 { "-" } else { "" }}{size / 100}.{Int(size % 100).zero_pad(2)}"
+}
+
+// Halves go away from zero. A large net over a few cents of spend doesn't fit in an Int.
+fn hundredths(net: Money, spend: Money) -> i128 {
+  require spend > 0
+
+  cost = i128(spend.units)
+  half = if net < 0 { -cost } else { cost }
+  (200 * i128(net.units) + half) / (2 * cost)
+}
+
+expect text(1330, 400) == "3.33" and text(-1330, 400) == "-3.33"
+expect text(2.01, 2) == "1.01" and text(2.01, 2.01) == "1.00" and text(1, 3) == "0.33"
+expect text(-0.01, 2) == "-0.01" and text(-0.01, 2.01) == "0.00" and text(0, 5) == "0.00"
+expect text(5, 0) is none and text(0, 0) is none
+expect text(-92_233_720_368_547_758.06, 0.01) == "-9223372036854775806.00"

@@ -1,0 +1,150 @@
+// These tests run the real `road statement` on a simulated machine.
+import server/scenarios { CommandResult, run_command, write_file }
+import ./main
+
+fn with_events(rows: Str, scene: fn()) {
+  text = "time,type,customer,channel,order,amount\n{rows}"
+  scenarios.run(main.main, autostart: false, files: [("events.csv", text.bytes)], scene)
+}
+
+const spring = """
+  2026-02-23T09:00:00Z,click,ann,social,,
+  2026-03-02T09:00:00Z,email,ann,newsletter,,
+  2026-03-09T09:00:00Z,click,ann,search,,
+  2026-03-09T09:30:00Z,order,ann,,1,1400.00
+  2026-03-20T10:00:00Z,order,bo,,2,20.00
+  2026-03-25T10:00:00Z,return,,,1,70.00
+  2026-04-20T10:00:00Z,return,,,1,350.00
+  """
+
+const spring_spend = """
+  time,type,channel,amount
+  2026-02-23,spend,social,50.00
+  2026-03-01,spend,Search,150.00
+  2026-03-31,spend,search,250.00
+  2026-03-15T12:00:00Z,spend,social,80.00
+  2026-04-01,spend,search,100.00
+  """
+
+test "an order is earned in its month, and each return is taken back in its own" with scenarios {
+  expected = """
+    2026-02: 0.00 ordered, 0.00 returned
+    Channel  Spend  First contact  ROAS  Last contact  ROAS  Fading weight  ROAS
+    social   50.00           0.00  0.00          0.00  0.00           0.00  0.00
+    Total    50.00           0.00  0.00          0.00  0.00           0.00  0.00
+
+    2026-03: 1,420.00 ordered, 70.00 returned
+    Channel        Spend  First contact   ROAS  Last contact  ROAS  Fading weight  ROAS
+    search        400.00           0.00   0.00      1,330.00  3.33         760.00  1.90
+    newsletter      0.00           0.00      -          0.00     -         380.00     -
+    social         80.00       1,330.00  16.63          0.00  0.00         190.00  2.38
+    (no contact)    0.00          20.00      -         20.00     -          20.00     -
+    Total         480.00       1,350.00   2.81      1,350.00  2.81       1,350.00  2.81
+
+    2026-04: 0.00 ordered, 350.00 returned
+    Channel      Spend  First contact   ROAS  Last contact   ROAS  Fading weight   ROAS
+    social        0.00        -350.00      -          0.00      -         -50.00      -
+    newsletter    0.00           0.00      -          0.00      -        -100.00      -
+    search      100.00           0.00   0.00       -350.00  -3.50        -200.00  -2.00
+    Total       100.00        -350.00  -3.50       -350.00  -3.50        -350.00  -3.50
+
+    """
+
+  with_events(spring, () => {
+    write_file("spend.csv", spring_spend)
+    expect run_command("statement events.csv spend.csv") == CommandResult { stdout: expected }
+  })
+}
+
+test "months follow the zone's clocks, and a stray return has none" with scenarios {
+  rows = """
+    2026-02-28T22:00:00Z,click,ann,search,,
+    2026-02-28T22:59:59Z,order,ann,,1,10.00
+    2026-02-28T23:00:00Z,order,bo,,2,20.00
+    2026-03-31T21:59:59Z,order,cy,,3,40.00
+    2026-03-31T22:00:00Z,return,,,1,10.00
+    2026-03-31T22:00:00Z,spend,,search,,4.00
+    2026-06-10T10:00:00Z,return,,,gone,5.00
+    """
+
+  expected = """
+    2026-02: 10.00 ordered, 0.00 returned
+    Channel  Spend  First contact  ROAS  Last contact  ROAS  Fading weight  ROAS
+    search    0.00          10.00     -         10.00     -          10.00     -
+    Total     0.00          10.00     -         10.00     -          10.00     -
+
+    2026-03: 60.00 ordered, 0.00 returned
+    Channel       Spend  First contact  ROAS  Last contact  ROAS  Fading weight  ROAS
+    (no contact)   0.00          60.00     -         60.00     -          60.00     -
+    Total          0.00          60.00     -         60.00     -          60.00     -
+
+    2026-04: 0.00 ordered, 10.00 returned
+    Channel  Spend  First contact   ROAS  Last contact   ROAS  Fading weight   ROAS
+    search    4.00         -10.00  -2.50        -10.00  -2.50         -10.00  -2.50
+    Total     4.00         -10.00  -2.50        -10.00  -2.50         -10.00  -2.50
+
+    """
+
+  with_events(rows, () => {
+    expect run_command("statement --zone Europe/Berlin events.csv") == CommandResult {
+      stdout: expected,
+      stderr: "road: warning: left out 1 return, worth 5.00, with no order in the input. The first is of order gone, at events.csv:8\n",
+    }
+  })
+}
+
+test "weeks are named by their Monday, and every spend row counts" with scenarios {
+  rows = """
+    2026-12-30T12:00:00Z,view,ann,display,,
+    2027-01-03T12:00:00Z,click,ann,search,,
+    2027-01-04T04:59:59Z,order,ann,,1,30.00
+    2027-01-04,spend,,search,,6.00
+    2027-01-04,spend,,search,,6.00
+    2027-01-03,spend,,display,,9.00
+    2027-01-20T12:00:00Z,order,ann,,2,5.00
+    """
+
+  expected = """
+    2026-12-28: 30.00 ordered, 0.00 returned
+    Channel  Spend  First contact  ROAS  Last contact  ROAS  Fading weight  ROAS
+    search    0.00          30.00     -         30.00     -          30.00     -
+    display   9.00           0.00  0.00          0.00  0.00           0.00  0.00
+    Total     9.00          30.00  3.33         30.00  3.33          30.00  3.33
+
+    2027-01-04: 0.00 ordered, 0.00 returned
+    Channel  Spend  First contact  ROAS  Last contact  ROAS  Fading weight  ROAS
+    search   12.00           0.00  0.00          0.00  0.00           0.00  0.00
+    Total    12.00           0.00  0.00          0.00  0.00           0.00  0.00
+
+    2027-01-18: 5.00 ordered, 0.00 returned
+    Channel       Spend  First contact  ROAS  Last contact  ROAS  Fading weight  ROAS
+    (no contact)   0.00           5.00     -          5.00     -           5.00     -
+    Total          0.00           5.00     -          5.00     -           5.00     -
+
+    """
+
+  with_events(rows, () => {
+    write_file("rules.json", `{"channels":{"display":{"view_limit":"1d"}}}`)
+    shown = run_command("statement --by week --zone America/New_York --rules rules.json events.csv")
+    expect shown == CommandResult { stdout: expected }
+  })
+}
+
+test "with no periods, nothing is printed" with scenarios {
+  with_events("2026-03-01T09:00:00Z,click,ann,search,,", () => {
+    expect run_command("statement events.csv") == CommandResult {}
+  })
+}
+
+test "an unknown zone or length of period is a wrong option" with scenarios {
+  with_events(spring, () => {
+    name = each("Europe/Atlantis", "europe/berlin", "+01:00", "../UTC")
+    expect run_command("statement --zone {name} events.csv") == CommandResult {
+      exit_code: 2,
+      stderr: "road: the zone \"{name}\" isn't an IANA name, such as Europe/Berlin\n",
+    }
+
+    shown = run_command("statement --by day events.csv")
+    expect shown.exit_code == 2 and shown.stdout == ""
+  })
+}
