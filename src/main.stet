@@ -32,6 +32,7 @@ data Report {
 data Statement {
   by: Unit = :month,   // the length of a period
   zone: Text = "UTC",  // whose clocks the periods follow, such as Europe/Berlin
+  csv: Bool,           // print CSV for a spreadsheet
 }
 
 type Files = List<cli.File> where it.size > 0
@@ -82,7 +83,12 @@ fn run_statement(files: [cli.File], wanted: Statement, policy: Policy) -> Text {
   zone = tzdata.load(wanted.zone) else fail NoSuchZone { name: wanted.zone }
   calendar = Calendar { unit: wanted.by, zone }
   history = load_history(files, policy)
-  statement.render(ledger.draw_up(history, policy, calendar), calendar)
+  figures = ledger.draw_up(history, policy, calendar)
+  if wanted.csv {
+    statement.render_csv(figures, calendar)
+  } else {
+    statement.render(figures, calendar)
+  }
 }
 
 fn load_history(files: [cli.File], policy: Policy) -> History {

@@ -305,6 +305,22 @@ fn statement_lines(shop: Books) -> List<Text> {
   lines
 }
 
+// Without the header.
+fn csv_lines(shop: Books) -> List<Text> {
+  shop.periods().flat_map(period => ranked_in(shop, period).map(channel => {
+    spend = shop.spend(period, channel)
+    var cells = [period_name(shop, period), channel, signed(spend)].join(",")
+    for method in Method.all {
+      earned = shop.earned(period, channel, method)
+      returned = shop.returned(period, channel, method)
+      cells.add(",{signed(earned)},{signed(returned)},{signed(earned - returned)}")
+      cells.add(",{roas(earned - returned, spend) else ""}")
+    }
+
+    cells
+  }))
+}
+
 test "the statement is the model's, with its rows in any order" (seed: u64) {
   var rng = random.new(seed)
   shop = make_books(edit rng, each(Timing.all))
@@ -313,4 +329,5 @@ test "the statement is the model's, with its rows in any order" (seed: u64) {
   calendar = shop.calendar()
   found = ledger.draw_up(model.load([rows]), rules_file.parse(shop.world.settings.json()), calendar)
   expect unpadded(statement.render(found, calendar)) == statement_lines(shop)
+  expect statement.render_csv(found, calendar).lines()[1..].join("\n") == csv_lines(shop).join("\n")
 }

@@ -1,4 +1,5 @@
-// Lays out the statement.
+// Lays out the statement, as tables or as CSV.
+import printf
 import unicode
 import ./calendar { Calendar }
 import ./display { money }
@@ -35,6 +36,41 @@ fn table_row(label: Str, line: Line) -> List<Text> {
   }
 
   cells
+}
+
+pub fn render_csv(ledger: Ledger, calendar: Calendar) -> Text {
+  var text = "period,channel,spend"
+  for method in Method.all {
+    for figure in ["earned", "returned", "net", "roas"] { text.add(",{method.name}_{figure}") }
+  }
+
+  text.push('\n')
+  for start in ledger.periods.keys().sorted() {
+    for (channel, line) in ranked(ledger.periods[start]) {
+      text.add("{calendar.name_of(start)},{channel_cell(channel)},{csv_figures(line)}\n")
+    }
+  }
+
+  text
+}
+
+fn csv_figures(line: Line) -> Text {
+  var text = "{line.spend}"
+  for method in Method.all {
+    net = line.net().under(method)
+    text.add(",{line.earned.under(method)},{line.returned.under(method)},{net}")
+    text.add(",{roas.text(net, line.spend) else ""}")
+  }
+
+  text
+}
+
+// Anyone can name a channel, so a spreadsheet mustn't run it as a formula. This isn't left to
+// csv.Writer, which marks and quotes more cells than the statement's format allows.
+fn channel_cell(channel: Str) -> Text {
+  var cell = printf.replace_control_chars(channel)
+  if ["=", "+", "-", "@"].any(sign => cell.starts_with(sign)) { cell.insert(0, "'") }
+  if cell.has(',') or cell.has('"') { "\"{cell.replace(`"`, `""`)}\"" } else { cell }
 }
 
 // Returns the channels with the highest fading-weight net first.

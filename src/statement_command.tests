@@ -130,9 +130,58 @@ test "weeks are named by their Monday, and every spend row counts" with scenario
   })
 }
 
-test "with no periods, nothing is printed" with scenarios {
+const csv_header = "period,channel,spend,first_earned,first_returned,first_net,first_roas,last_earned,last_returned,last_net,last_roas,fading_earned,fading_returned,fading_net,fading_roas\n"
+
+test "CSV has the same rows, with what was earned and returned" with scenarios {
+  expected = """
+    2026-02,social,50.00,0.00,0.00,0.00,0.00,0.00,0.00,0.00,0.00,0.00,0.00,0.00,0.00
+    2026-03,search,400.00,0.00,0.00,0.00,0.00,1400.00,70.00,1330.00,3.33,800.00,40.00,760.00,1.90
+    2026-03,newsletter,0.00,0.00,0.00,0.00,,0.00,0.00,0.00,,400.00,20.00,380.00,
+    2026-03,social,80.00,1400.00,70.00,1330.00,16.63,0.00,0.00,0.00,0.00,200.00,10.00,190.00,2.38
+    2026-03,(no contact),0.00,20.00,0.00,20.00,,20.00,0.00,20.00,,20.00,0.00,20.00,
+    2026-04,social,0.00,0.00,350.00,-350.00,,0.00,0.00,0.00,,0.00,50.00,-50.00,
+    2026-04,newsletter,0.00,0.00,0.00,0.00,,0.00,0.00,0.00,,0.00,100.00,-100.00,
+    2026-04,search,100.00,0.00,0.00,0.00,0.00,0.00,350.00,-350.00,-3.50,0.00,200.00,-200.00,-2.00
+
+    """
+
+  with_events(spring, () => {
+    write_file("spend.csv", spring_spend)
+    expect run_command("statement --csv events.csv spend.csv")
+      == CommandResult { stdout: "{csv_header}{expected}" }
+  })
+}
+
+test "in CSV a formula is marked but a negative figure isn't, and no ROAS is -0.00" with scenarios {
+  rows = """
+    2026-01-10T09:00:00Z,click,ann,"=sum(1,2)",,
+    2026-01-10T10:00:00Z,order,ann,,1,2.01
+    2026-01-10,spend,,"=sum(1,2)",,2.00
+    2026-01-11,spend,,radio,,1200.00
+    2026-02-05T10:00:00Z,return,,,1,0.01
+    2026-02-05,spend,,"=sum(1,2)",,2.00
+    2026-03-05T10:00:00Z,return,,,1,0.01
+    2026-03-05,spend,,"=sum(1,2)",,2.01
+    """
+
+  expected = """
+    2026-01,"'=sum(1,2)",2.00,2.01,0.00,2.01,1.01,2.01,0.00,2.01,1.01,2.01,0.00,2.01,1.01
+    2026-01,radio,1200.00,0.00,0.00,0.00,0.00,0.00,0.00,0.00,0.00,0.00,0.00,0.00,0.00
+    2026-02,"'=sum(1,2)",2.00,0.00,0.01,-0.01,-0.01,0.00,0.01,-0.01,-0.01,0.00,0.01,-0.01,-0.01
+    2026-03,"'=sum(1,2)",2.01,0.00,0.01,-0.01,0.00,0.00,0.01,-0.01,0.00,0.00,0.01,-0.01,0.00
+
+    """
+
+  with_events(rows, () => {
+    expect run_command("statement --csv events.csv")
+      == CommandResult { stdout: "{csv_header}{expected}" }
+  })
+}
+
+test "with no periods, nothing is printed but CSV's header" with scenarios {
   with_events("2026-03-01T09:00:00Z,click,ann,search,,", () => {
     expect run_command("statement events.csv") == CommandResult {}
+    expect run_command("statement --csv events.csv") == CommandResult { stdout: csv_header }
   })
 }
 
