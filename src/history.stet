@@ -50,6 +50,23 @@ pub fn History.warnings(self) -> List<Text> {
   warnings
 }
 
+// Says which spend may be a mistake. All of it is counted.
+pub fn History.spend_warnings(self) -> List<Text> {
+  var warnings = List<Text>()
+  repeats = @spending.size - Set.of(@spending).size
+  if repeats > 0 {
+    rows = repeats.with_noun("spend row", "spend rows")
+    warnings.push("counted {rows} that repeated another's time, channel and amount")
+  }
+
+  paid = Set.of(@spending.map(spend => spend.channel))
+  for channel in @unused(paid.keys().sorted()) {
+    warnings.push("the channel \"{channel}\" has spend, but no contact has it")
+  }
+
+  warnings
+}
+
 // Returns those of the channels that no contact has.
 pub fn History.unused(self, channels: [Text]) -> List<Text> {
   var unseen = Set.of(channels)

@@ -110,3 +110,28 @@ test "the warnings count every row that was left out" {
     "left out 2 returns, worth 7.00, with no order in the input. The first is of order C, at 4.csv:3",
   ]
 }
+
+test "spend is a repeat just when its time, channel and amount are all another's" {
+  first = "spend,2026-03-01T00:00:00Z,,,5,a\nclick,{day(1)},ann,,,a\nview,{day(1)},bo,,,b"
+  others = """
+    spend,2026-03-01T00:00:01Z,,,5,a
+    spend,2026-03-01,,,5,a
+    spend,2026-03-01T00:00:00Z,,,5,b
+    spend,2026-03-01T00:00:00Z,,,5.01,a
+    """
+
+  same = "spend,2026-03-01T01:00:00+01:00,ann,,5.00, A"
+  expect history_of([first, others]).spend_warnings() == []
+  expect history_of([same, first, others, same]).spend_warnings()
+    == ["counted 2 spend rows that repeated another's time, channel and amount"]
+}
+
+test "each channel with spend but no contact is named once, though a contact needn't earn" {
+  names = ["tv", "Radio", "late", "radio", "paypal.com"]
+  spend = List.filled_by(names.size, index => "spend,{day(index)},,,0,{names[index]}").join("\n")
+  contacts = "click,{day(9)},ann,,,Late\nclick,{day(1)},bo,,,paypal.com\nclick,{day(1)},bo,,,free"
+  expect history_of([order_a, spend, contacts]).spend_warnings() == [
+    `the channel "radio" has spend, but no contact has it`,
+    `the channel "tv" has spend, but no contact has it`,
+  ]
+}

@@ -83,6 +83,7 @@ fn run_statement(files: [cli.File], wanted: Statement, policy: Policy) -> Text {
   zone = tzdata.load(wanted.zone) else fail NoSuchZone { name: wanted.zone }
   calendar = Calendar { unit: wanted.by, zone }
   history = load_history(files, policy)
+  for warning in history.spend_warnings() { warn(warning) }
   figures = ledger.draw_up(history, policy, calendar)
   if wanted.csv {
     statement.render_csv(figures, calendar)

@@ -126,7 +126,10 @@ test "weeks are named by their Monday, and every spend row counts" with scenario
   with_events(rows, () => {
     write_file("rules.json", `{"channels":{"display":{"view_limit":"1d"}}}`)
     shown = run_command("statement --by week --zone America/New_York --rules rules.json events.csv")
-    expect shown == CommandResult { stdout: expected }
+    expect shown == CommandResult {
+      stdout: expected,
+      stderr: "road: warning: counted 1 spend row that repeated another's time, channel and amount\n",
+    }
   })
 }
 
@@ -173,8 +176,10 @@ test "in CSV a formula is marked but a negative figure isn't, and no ROAS is -0.
     """
 
   with_events(rows, () => {
-    expect run_command("statement --csv events.csv")
-      == CommandResult { stdout: "{csv_header}{expected}" }
+    expect run_command("statement --csv events.csv") == CommandResult {
+      stdout: "{csv_header}{expected}",
+      stderr: "road: warning: the channel \"radio\" has spend, but no contact has it\n",
+    }
   })
 }
 
