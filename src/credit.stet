@@ -30,6 +30,11 @@ pub spec fn kept_by(channel: Text, shares: [Share], method: Method) -> Int {
   shares.sum(share => if is_for(share, channel) { share.kept.under(method).units } else { 0 })
 }
 
+// The amounts under one method.
+pub spec fn column(amounts: [ByMethod], method: Method) -> [Money] {
+  amounts.map(each => each.under(method))
+}
+
 // Whether these shares account for all of an order and its returns under one method, with no share
 // giving back more than it got.
 pub spec fn is_balanced(shares: [Share], order: Order, method: Method) -> Bool {
@@ -58,6 +63,16 @@ pub fn share_out(
   claim result[result.size - 1].earned.last == order.amount
   claim every i in 1..result.size { result[i].earned.first == 0 }
   claim every i in 0..result.size - 1 { result[i].earned.last == 0 }
+  claim every method: Method {
+    result.map(share => share.kept.under(method))
+      == held_after(result.map(share => share.earned.under(method)), order.returns)
+  }
+
+  // The returns play no part in what's earned.
+  claim every method: Method {
+    result.map(share => share.earned.under(method))
+      == split(order.amount, road.path_to(purchase, contacts, policy), method, policy.half_life)
+  }
 
   path = road.path_to(Purchase { at: order.at, previous }, contacts, policy)
   first = split(order.amount, path, :first, policy.half_life)
@@ -88,14 +103,14 @@ pub fn share_out(
 }
 
 // Amounts that were dealt out, one to each share, still have the same total.
-proof fn column_total(shares: [Share], column: [Money], cents: fn(Share) -> Int) {
-  require shares.size == column.size,
-    every i in 0..shares.size { cents(shares[i]) == column[i].units }
+proof fn column_total(shares: [Share], amounts: [Money], cents: fn(Share) -> Int) {
+  require shares.size == amounts.size,
+    every i in 0..shares.size { cents(shares[i]) == amounts[i].units }
 
-  claim shares.sum(cents) == column.sum(amount => amount.units)
+  claim shares.sum(cents) == amounts.sum(amount => amount.units)
 
   if shares.size > 0 {
-    column_total(shares[..shares.size - 1], column[..column.size - 1], cents)
+    column_total(shares[..shares.size - 1], amounts[..amounts.size - 1], cents)
   }
 }
 
@@ -125,18 +140,69 @@ fn after_returns(earned: [Money], refunds: [Return]) -> List<Money> {
   claim result.size == earned.size
   claim result.sum(share => share.units) == earned.sum(share => share.units) - cents_of(refunds)
   claim every i in 0..earned.size { 0 <= result[i] <= earned[i] }
+  claim result == held_after(earned, refunds)
 
   var held = copy earned
-  for refund in refunds { held = take_back(held, refund.amount) }
+  for done, refund in refunds {
+    invariant held == held_after(earned, refunds[..done])
+
+    held = take_back(held, refund.amount)
+  }
+
   held
 }
 
+// What shares hold once these returns have been taken from them in turn. The report takes all of an
+// order's returns at once and the statement takes one at a time, and both are proved to give this.
+pub spec fn held_after(earned: [Money], refunds: [Return]) -> [Money] {
+  latest = refunds.last() else return earned
+  held = held_after(earned, refunds[..refunds.size - 1])
+
+  // A spec needs a value for any input, but the code only gets here with input that passes this.
+  if held.size <= 1 << 48
+      and (every share in held { 0 <= share.units <= Int.max_value() })
+      and latest.amount.units <= held.sum(share => share.units)
+      and take_back(held, latest.amount) returns _ {
+    take_back(held, latest.amount)
+  } else {
+    held
+  }
+}
+
 // Returns what an order's shares hold after one more return, given what they held before it.
-pub fn after_return(held: [ByMethod], amount: Amount) -> List<ByMethod> {
-  first = take_back(held.map(each => each.first), amount)
-  last = take_back(held.map(each => each.last), amount)
-  fading = take_back(held.map(each => each.fading), amount)
-  List.filled_by(held.size, i => ByMethod { first: first[i], last: last[i], fading: fading[i] })
+pub fn after_return(held: [ByMethod], refund: Return) -> List<ByMethod> {
+  proved require every method: Method { covers(column(held, method), refund.amount.units) }
+
+  claim result.size == held.size
+  claim every method: Method {
+    covers(column(result, method), total(column(held, method)) - refund.amount.units)
+  }
+
+  claim every method: Method, earned: [Money], earlier: [Return] {
+    if column(held, method) == held_after(earned, earlier) {
+      column(result, method) == held_after(earned, earlier + [refund])
+    }
+  }
+
+  first = take_back(held.map(each => each.first), refund.amount)
+  last = take_back(held.map(each => each.last), refund.amount)
+  fading = take_back(held.map(each => each.fading), refund.amount)
+  left =
+    List.filled_by(held.size, i => ByMethod { first: first[i], last: last[i], fading: fading[i] })
+  prove column(left, :first) == first and column(held, :first) == held.map(each => each.first)
+  prove column(left, :last) == last and column(held, :last) == held.map(each => each.last)
+  prove column(left, :fading) == fading and column(held, :fading) == held.map(each => each.fading)
+  prove total(column(left, :first)) == total(column(held, :first)) - refund.amount.units
+  prove total(column(left, :last)) == total(column(held, :last)) - refund.amount.units
+  prove total(column(left, :fading)) == total(column(held, :fading)) - refund.amount.units
+  left
+}
+
+pub spec fn total(held: [Money]) -> Int { held.sum(share => share.units) }
+
+// Whether shares that hold these amounts can give back this many cents.
+pub spec fn covers(held: [Money], cents: Int) -> Bool {
+  cents <= total(held) and every share in held { share >= 0 }
 }
 
 fn take_back(held: [Money], amount: Amount) -> List<Money> {

@@ -94,6 +94,19 @@ pub fn Customer.shares_of(self, order: Order, policy: Policy) -> List<Share> {
   credit.share_out(order, purchase.previous, @contacts_leading_to(purchase), policy)
 }
 
+// An order's returns don't change who earned what from it.
+pub proof fn returns_change_no_earnings(customer: Customer, order: Order, policy: Policy) {
+  require customer.shares_of(order, policy) returns _
+  require customer.shares_of(Order { ..order, returns: [] }, policy) returns _
+
+  spec sold = customer.shares_of(Order { ..order, returns: [] }, policy)
+  spec shares = customer.shares_of(order, policy)
+  claim sold.size == shares.size
+  claim every i in 0..shares.size {
+    sold[i].contact == shares[i].contact and sold[i].earned == shares[i].earned
+  }
+}
+
 // Judges a contact by the next purchase, which is the only one that it could earn from.
 pub fn Customer.verdict_on(self, contact: Contact, policy: Policy) -> Verdict {
   // It counts just when it's on the path to some order.

@@ -220,6 +220,8 @@ pub fn Collector.finish(take self) -> History {
     }
   }
 
+  claim if succeeds { result.spending == old @spending }
+
   var orders = take @orders, repeated_rows = @repeated_orders
   stray_returns = match_returns(edit orders, take @returns)
   for _, theirs in @contacts { repeated_rows += theirs.size }

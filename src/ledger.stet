@@ -1,18 +1,27 @@
 // Works out the figures in the statement: what each channel cost, earned and gave back, by period.
+part ledger_lemmas
+
 import time { Date }
 import ./calendar { Calendar }
-import ./credit { Share }
-import ./customer { Customer }
+import ./credit { Share, column, earned_by, held_after, is_for, kept_by }
+import ./customer { Customer, returns_change_no_earnings }
 import ./history { History }
-import ./methods { ByMethod }
-import ./orders { Money, Order }
+import ./methods { ByMethod, Method }
+import ./orders { Money, Order, Return, cents_of }
 import ./policy { Policy }
 import ./spending { Spend }
+import ./summary { kept_from }
 
 // One channel's figures in one period.
 pub data Line { spend: Money = 0, earned: ByMethod = ByMethod {}, returned: ByMethod = ByMethod {} }
 
-pub fn Line.net(self) -> ByMethod { @earned.minus(@returned) }
+pub fn Line.net(self) -> ByMethod {
+  claim every method: Method {
+    result.under(method).units == @earned.under(method).units - @returned.under(method).units
+  }
+
+  @earned.minus(@returned)
+}
 
 pub fn Line.plus(self, other: Line) -> Line {
   Line {
@@ -24,30 +33,191 @@ pub fn Line.plus(self, other: Line) -> Line {
 
 pub data Period { ordered: Money = 0, returned: Money = 0, lines: Map<Text, Line> = Map() }
 
+// The cents that a channel earned in the period, less those that it gave back.
+pub spec fn Period.net(self, channel: Text, method: Method) -> Int {
+  line = @lines.get(channel) else return 0
+  line.earned.under(method).units - line.returned.under(method).units
+}
+
+pub spec fn Period.spend(self, channel: Text) -> Int {
+  if @lines.get(channel) is some(line) { line.spend.units } else { 0 }
+}
+
 // Each period is under its first day.
 pub data Ledger { periods: Map<Date, Period> = Map() }
 
+// A channel's net over all the periods.
+pub spec fn Ledger.net(self, channel: Text, method: Method) -> Int {
+  @periods.values().sum(period => period.net(channel, method))
+}
+
+pub spec fn Ledger.spend(self, start: Date, channel: Text) -> Int {
+  if @periods.get(start) is some(period) { period.spend(channel) } else { 0 }
+}
+
+// The cents that these rows spend on one channel in one period.
+spec fn spent(rows: [Spend], start: Date, channel: Text, calendar: Calendar) -> Int {
+  rows.sum(row => if row.channel == channel and calendar.period_of(row.when) == start {
+    row.amount.units
+  } else {
+    0
+  })
+}
+
+// Whether the report can share out all of this customer's orders.
+spec fn can_share_out(customer: Customer, policy: Policy) -> Bool {
+  every order in customer.orders { customer.shares_of(order, policy) returns _ }
+}
+
+// The cents of a channel's own shares, where `amounts` has one for each share.
+spec fn part_of(channel: Text, shares: [Share], amounts: [Money]) -> Int {
+  latest = shares.last() else return 0
+  own = if is_for(latest, channel) and amounts.get(shares.size - 1) is some(amount) {
+    amount.units
+  } else {
+    0
+  }
+
+  part_of(channel, shares[..shares.size - 1], amounts) + own
+}
+
 pub fn draw_up(history: History, policy: Policy, calendar: Calendar) -> Ledger {
+  // A channel's net over all the periods is the very sum that summarize claims for its credit.
+  spec customers = history.customers.values()
+  claim if every customer in customers { can_share_out(customer, policy) } {
+    every channel: Text, method: Method {
+      result.net(channel, method) == customers.sum(each => kept_from(each, channel, method, policy))
+    }
+  }
+
+  // Each cent of spend is in its own period, under its own channel, and nowhere else.
+  claim every start: Date, channel: Text {
+    result.spend(start, channel) == spent(history.spending, start, channel, calendar)
+  }
+
   var ledger = Ledger {}
-  for _, customer in history.customers { ledger.add_orders(customer, policy, calendar) }
-  for spend in history.spending { ledger.add_spend(spend, calendar) }
+  for _, customer in history.customers {
+    invariant if every each in customers { can_share_out(each, policy) } {
+      every channel: Text, method: Method {
+        ledger.net(channel, method)
+            + _rest.entry_list().sum(each => kept_from(each.value, channel, method, policy))
+          == customers.sum(each => kept_from(each, channel, method, policy))
+      }
+    }
+
+    invariant every start: Date, channel: Text { ledger.spend(start, channel) == 0 }
+
+    ledger.add_orders(customer, policy, calendar)
+  }
+
+  spec before = ledger
+  for done, spend in history.spending {
+    invariant every channel: Text, method: Method {
+      ledger.net(channel, method) == before.net(channel, method)
+    }
+
+    invariant every start: Date, channel: Text {
+      ledger.spend(start, channel) == spent(history.spending[..done], start, channel, calendar)
+    }
+
+    ledger.add_spend(spend, calendar)
+  }
+
   ledger
 }
 
 fn Ledger.add_orders(edit self, customer: Customer, policy: Policy, calendar: Calendar) {
-  for order in customer.orders {
+  claim if can_share_out(customer, policy) {
+    every channel: Text, method: Method {
+      @net(channel, method)
+        == (old self).net(channel, method) + kept_from(customer, channel, method, policy)
+    }
+  }
+
+  claim every start: Date, channel: Text {
+    @spend(start, channel) == (old self).spend(start, channel)
+  }
+
+  for done, order in customer.orders {
+    invariant if can_share_out(customer, policy) {
+      every channel: Text, method: Method {
+        @net(channel, method)
+          == (old self).net(channel, method) + customer.orders[..done].sum(
+            each => kept_by(channel, customer.shares_of(each, policy), method)
+          )
+      }
+    }
+
+    invariant every start: Date, channel: Text {
+      @spend(start, channel) == (old self).spend(start, channel)
+    }
+
     // The returns are left for add_order, which needs to see what each one takes.
-    @add_order(order, customer.shares_of(Order { ..order, returns: [] }, policy), calendar)
+    shares = customer.shares_of(Order { ..order, returns: [] }, policy)
+    @add_order(order, shares, calendar)
+    prove if can_share_out(customer, policy) {
+      every channel: Text, method: Method {
+        part_of(
+          channel,
+          shares,
+          held_after(column(shares.map(share => share.earned), method), order.returns),
+        ) == kept_by(channel, customer.shares_of(order, policy), method)
+      }
+    } by {
+      same_as_reported(customer, order, policy)
+    }
   }
 }
 
 fn Ledger.add_order(edit self, order: Order, shares: [Share], calendar: Calendar) {
+  require order.returned() <= order.amount
+
+  spec earned = shares.map(share => share.earned)
+  proved require every method: Method {
+    order.amount.units == shares.sum(share => share.earned.under(method).units)
+      and every share in shares { share.earned.under(method) >= 0 }
+  }
+
+  claim every channel: Text, method: Method {
+    @net(channel, method)
+      == (old self).net(channel, method)
+        + part_of(channel, shares, held_after(column(earned, method), order.returns))
+  }
+
+  claim every start: Date, channel: Text {
+    @spend(start, channel) == (old self).spend(start, channel)
+  }
+
   @periods.get_or_insert(calendar.period_of(:at(order.at)), Period {})
     .add_sale(order.amount, shares)
 
   var held = shares.map(share => share.earned)
-  for refund in order.returns {
-    left = credit.after_return(held, refund.amount)
+  prove every channel: Text, method: Method {
+    part_of(channel, shares, column(held, method)) == earned_by(channel, shares, method)
+  } by {
+    part_is_sum(channel, shares, column(held, method), share => share.earned.under(method).units)
+  }
+
+  for done, refund in order.returns {
+    invariant held.size == shares.size
+    invariant every method: Method {
+      column(held, method) == held_after(column(earned, method), order.returns[..done])
+    }
+
+    invariant every method: Method {
+      credit.covers(column(held, method), cents_of(order.returns[done..]))
+    }
+
+    invariant every channel: Text, method: Method {
+      @net(channel, method)
+        == (old self).net(channel, method) + part_of(channel, shares, column(held, method))
+    }
+
+    invariant every start: Date, channel: Text {
+      @spend(start, channel) == (old self).spend(start, channel)
+    }
+
+    left = credit.after_return(held, refund)
     edit period = @periods.get_or_insert(calendar.period_of(:at(refund.at)), Period {})
     period.add_return(refund.amount, shares, held, left)
     held = left
@@ -55,8 +225,21 @@ fn Ledger.add_order(edit self, order: Order, shares: [Share], calendar: Calendar
 }
 
 fn Period.add_sale(edit self, amount: Money, shares: [Share]) {
+  claim every channel: Text, method: Method {
+    @net(channel, method) == (old self).net(channel, method) + earned_by(channel, shares, method)
+  }
+
+  claim every channel: Text { @spend(channel) == (old self).spend(channel) }
+
   @ordered += amount
-  for share in shares {
+  for done, share in shares {
+    invariant every channel: Text, method: Method {
+      @net(channel, method)
+        == (old self).net(channel, method) + earned_by(channel, shares[..done], method)
+    }
+
+    invariant every channel: Text { @spend(channel) == (old self).spend(channel) }
+
     edit line = @lines.get_or_insert(share.channel(), Line {})
     line.earned = line.earned.plus(share.earned)
   }
@@ -70,14 +253,55 @@ fn Period.add_return(
   held: [ByMethod],
   left: [ByMethod],
 ) {
+  proved require held.size == shares.size and left.size == shares.size
+
+  claim every channel: Text, method: Method {
+    @net(channel, method)
+      == (old self).net(channel, method)
+        - part_of(channel, shares, column(held, method))
+        + part_of(channel, shares, column(left, method))
+  }
+
+  claim every channel: Text { @spend(channel) == (old self).spend(channel) }
+
   @returned += amount
   for index, share in shares {
+    invariant every channel: Text, method: Method {
+      @net(channel, method)
+        == (old self).net(channel, method)
+          - part_of(channel, shares[..index], column(held, method))
+          + part_of(channel, shares[..index], column(left, method))
+    }
+
+    invariant every channel: Text { @spend(channel) == (old self).spend(channel) }
+
     edit line = @lines.get_or_insert(share.channel(), Line {})
     line.returned = line.returned.plus(held[index].minus(left[index]))
   }
 }
 
 fn Ledger.add_spend(edit self, spend: Spend, calendar: Calendar) {
-  edit period = @periods.get_or_insert(calendar.period_of(spend.when), Period {})
-  period.lines.get_or_insert(spend.channel, Line {}).spend += spend.amount
+  claim every start: Date, channel: Text {
+    @spend(start, channel)
+      == (old self).spend(start, channel)
+        + if calendar.period_of(spend.when) == start and spend.channel == channel {
+          spend.amount.units
+        } else {
+          0
+        }
+  }
+
+  claim every channel: Text, method: Method {
+    @net(channel, method) == (old self).net(channel, method)
+  }
+
+  @periods.get_or_insert(calendar.period_of(spend.when), Period {}).add_spend(spend)
+}
+
+fn Period.add_spend(edit self, spend: Spend) {
+  claim every channel: Text, method: Method {
+    @net(channel, method) == (old self).net(channel, method)
+  }
+
+  @lines.get_or_insert(spend.channel, Line {}).spend += spend.amount
 }

@@ -13,6 +13,12 @@ pub fn text(net: Money, spend: Money) -> Text? {
 fn hundredths(net: Money, spend: Money) -> i128 {
   require spend > 0
 
+  // It's within half a hundredth of the exact ratio, and at exactly half it's the further from
+  // zero.
+  spec excess = 2 * (result * spend.units - 100 * net.units)
+  claim if net >= 0 { -spend.units < excess <= spend.units }
+  claim if net < 0 { -spend.units <= excess < spend.units }
+
   cost = i128(spend.units)
   half = if net < 0 { -cost } else { cost }
   (200 * i128(net.units) + half) / (2 * cost)

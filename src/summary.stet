@@ -64,7 +64,7 @@ spec fn earned_from(customer: Customer, channel: Text, method: Method, policy: P
   customer.orders.sum(order => earned_by(channel, customer.shares_of(order, policy), method))
 }
 
-spec fn kept_from(customer: Customer, channel: Text, method: Method, policy: Policy) -> Int {
+pub spec fn kept_from(customer: Customer, channel: Text, method: Method, policy: Policy) -> Int {
   customer.orders.sum(order => kept_by(channel, customer.shares_of(order, policy), method))
 }
 
