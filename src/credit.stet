@@ -97,8 +97,8 @@ pub fn share_out(
 
   // So each method's shares balance.
   prove is_balanced(shares, order, :first)
-  prove is_balanced(shares, order, :last)
-  prove is_balanced(shares, order, :fading)
+  prove is_balanced(shares, order, :last)    // The second.
+  prove is_balanced(shares, order, :fading)  // The third.
   shares
 }
 

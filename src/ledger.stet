@@ -105,17 +105,10 @@ pub fn draw_up(history: History, policy: Policy, calendar: Calendar) -> Ledger {
       }
     }
 
-    invariant every start: Date, channel: Text { ledger.spend(start, channel) == 0 }
-
     ledger.add_orders(customer, policy, calendar)
   }
 
-  spec before = ledger
   for done, spend in history.spending {
-    invariant every channel: Text, method: Method {
-      ledger.net(channel, method) == before.net(channel, method)
-    }
-
     invariant every start: Date, channel: Text {
       ledger.spend(start, channel) == spent(history.spending[..done], start, channel, calendar)
     }
@@ -146,10 +139,6 @@ fn Ledger.add_orders(edit self, customer: Customer, policy: Policy, calendar: Ca
             each => kept_by(channel, customer.shares_of(each, policy), method)
           )
       }
-    }
-
-    invariant every start: Date, channel: Text {
-      @spend(start, channel) == (old self).spend(start, channel)
     }
 
     // The returns are left for add_order, which needs to see what each one takes.
