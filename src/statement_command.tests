@@ -183,6 +183,20 @@ test "in CSV a formula is marked but a negative figure isn't, and no ROAS is -0.
   })
 }
 
+test "the largest amounts have an exact ROAS" with scenarios {
+  rows = """
+    2026-03-01T00:00:00Z,click,ann,a,,
+    2026-03-02T00:00:00Z,order,ann,,1,92233720368547758.06
+    2026-03-03,spend,,a,,0.01
+    """
+
+  with_events(rows, () => {
+    total = run_command("statement events.csv").stdout.lines()[3].words().list()
+    expect total[..4].join(" ")
+      == "Total 0.01 92,233,720,368,547,758.06 9,223,372,036,854,775,806.00"
+  })
+}
+
 test "with no periods, nothing is printed but CSV's header" with scenarios {
   with_events("2026-03-01T09:00:00Z,click,ann,search,,", () => {
     expect run_command("statement events.csv") == CommandResult {}

@@ -41,6 +41,24 @@ grep -q "^Total .* $net  *$net  *$net\$" report
 "$PROGRAM" order C events.csv > order
 [ "$(grep -c ' click ' order)" = 200000 ]
 
+# Ten years of spend, and an order that comes back a cent at a time, in 960 different weeks.
+awk 'BEGIN {
+  print "time,type,customer,channel,order,amount"
+  for (i = 0; i < 100000; i++)
+    printf "%d-%02d-%02d,spend,,channel %d,,1.00\n", 2020 + i % 10, 1 + int(i / 10) % 12, 1 + i % 28, i % 13
+  for (i = 0; i < 1000; i++) printf "2026-03-01T00:00:00Z,click,drip,drip %d,,\n", i % 50
+  print "2026-03-02T00:00:00Z,order,drip,,D,100.00"
+  for (i = 0; i < 960; i++)
+    printf "%d-%02d-%02dT12:00:00Z,return,,,D,0.01\n", 2027 + int(i / 48), 1 + int(i / 4) % 12, 1 + 7 * (i % 4)
+}' > spend.csv
+
+# The columns of spend and of each method's net, in cents. The nets have gained 100.00 less 9.60.
+"$PROGRAM" statement --csv --by week --zone Europe/Berlin events.csv spend.csv > statement 2> warnings
+sums=$(tr -d . < statement | awk -F, 'NR > 1 { s += $3; a += $6; b += $10; c += $14 }
+  END { printf "%d %d %d %d", s, a, b, c }')
+[ "$sums" = '10000000 394810039 394810039 394810039' ]
+grep -q '"channel 12" has spend' warnings
+
 # Many channels in the rules that no contact has, and many rows that run over lines.
 awk 'BEGIN {
   printf "{\"channels\": {\"channel 0\": {}"

@@ -23,6 +23,9 @@ expect_text() {
 expect_exit 0 "$PROGRAM" report --rules "$example/rules.json" "$example"/*.csv
 diff "$tests/report.txt" out
 
+expect_exit 0 "$PROGRAM" statement --zone Europe/Berlin --rules "$example/rules.json" "$example"/*.csv
+diff "$tests/statement.txt" out
+
 expect_exit 2 "$PROGRAM" report missing
 expect_text err 'no such file or folder'
 
