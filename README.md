@@ -42,7 +42,54 @@ one channel is one step.
 The exit code is 1 for a mistake in the events or an unknown order, 2 for a wrong option, wrong rules
 or an unreadable file, and 3 if output was lost. Repeated contacts and orders, and returns of orders
 that aren't in the input, are left out with a warning. A repeated return is refused. Ten million rows
-take 12 to 20 seconds, depending on the machine, and about 2.6 GB of memory.
+take 12 to 20 seconds, depending on the machine, and about 2.6 GB of memory. `statement` takes
+about as long as `report`.
+
+## Closing a month
+
+    road statement [--by month|week] [--zone NAME] [--csv] [--rules PATH] FILES...
+
+`statement` sets each channel's credit against its spend, period by period. To close April, wait
+until it has ended in your zone, and give it April's files **and all the earlier events too**. April's
+orders have contacts in March, and many of its returns are of earlier orders, so files that are cut to
+one month give wrong paths and lose refunds.
+
+    out/road statement --zone Europe/Berlin --rules example/rules.json example/*.csv
+
+    2026-03: 245.49 ordered, 0.00 returned
+    Channel       Spend  First contact  ROAS  Last contact  ROAS  Fading weight  ROAS
+    search        40.00          60.00  1.50        140.00  3.50         100.00  2.50
+    newsletter     0.00          25.50     -         25.50     -          65.50     -
+    display       25.00           0.00  0.00         60.00  2.40          40.00  1.60
+    social        30.00         140.00  4.67          0.00  0.00          20.00  0.67
+    (no contact)   0.00          19.99     -         19.99     -          19.99     -
+    Total         95.00         245.49  2.58        245.49  2.58         245.49  2.58
+
+    2026-04: 0.00 ordered, 35.00 returned
+    Channel     Spend  First contact   ROAS  Last contact   ROAS  Fading weight   ROAS
+    social       0.00         -35.00      -          0.00      -          -5.00      -
+    newsletter   0.00           0.00      -          0.00      -         -10.00      -
+    search      10.00           0.00   0.00        -35.00  -3.50         -20.00  -2.00
+    Total       10.00         -35.00  -3.50        -35.00  -3.50         -35.00  -3.50
+
+The methods' columns show *net*, which is *earned* minus *returned*. An order's shares are earned in
+the order's period, and what a return takes back is returned in the return's own. So April's return
+of a March order leaves March as it was. With the same rules and zone, adding events dated after a
+period never changes its figures, though adding a late export of its own or earlier events can.
+
+- **Periods** are calendar months, or with `--by week` they run from Monday to Sunday and are named
+  by their Monday. They follow the clocks of `--zone`, an IANA name, which is UTC by default. A period
+  is listed if it has an order, a counted return or a spend row.
+- **A channel** is listed if it has a spend row in the period, or is on the path of an order that was
+  placed or had a return in it. The highest fading net comes first, with ties by name.
+- **ROAS**, the return on ad spend, is net divided by spend, rounded to two decimals with halves away
+  from zero. With no spend it's `-`.
+- **`--csv`** prints the same rows for a spreadsheet, with earned, returned, net and ROAS for each
+  method, and without totals or thousands separators. With no spend, ROAS is empty. A channel that
+  starts with `=`, `+`, `-` or `@` gets a `'` before it, so that it isn't run as a formula.
+
+Every spend row counts, since two campaigns may cost the same. `statement` warns how many repeated
+another's time, channel and amount, and names each channel that has spend but no contact.
 
 ## Events
 
@@ -55,6 +102,10 @@ and unknown columns are ignored. Every row needs a `time` with its zone, such as
 | `view`, `click` or `email` | `customer`, `channel`, and optionally `referrer`, a URL (which may be percent-encoded) or a host |
 | `order` | `customer`, `order` (its id), `amount`, such as `19.90`, and optionally `currency` |
 | `return` | `order`, the `amount` that was refunded, with no minus sign, and optionally `currency` |
+| `spend` | `channel`, the `amount` that was spent, with no minus sign, and optionally `currency` |
+
+A spend row's time, and no other's, may be a date alone, such as `2026-03-01`, which is that date in
+any zone. Spend is never a contact. `report` and `order` check these rows, and otherwise ignore them.
 
 A line break in a cell of any column that's read is refused, since a stray quote may have swallowed
 rows. In a heading or any other column, such as a note, it's allowed, and one warning says how many
@@ -63,9 +114,10 @@ rows have one and where the first starts.
 If a file has no `referrer` (or `referer`) column, each heading that contains "refer", such as
 `Referrer URL`, gets a warning. That column is still ignored, so rename it to have it read.
 
-Nothing is converted, so the input is refused if its orders and returns name more than one currency,
-in any of the files. Even a repeated row counts, and so does a return of an unknown order. Case and
-surrounding spaces don't matter, an empty cell names none, and a contact's currency is ignored.
+Nothing is converted, so the input is refused if its orders, returns and spend name more than one
+currency, in any of the files. Even a repeated row counts, and so does a return of an unknown order.
+Case and surrounding spaces don't matter, an empty cell names none, and a contact's currency is
+ignored.
 
 ## Rules
 
@@ -90,16 +142,16 @@ buyers' banks. Until then, they earn credit like any other referral.
 ## What's proved, and what's tested
 
 The proofs start once the rules have been read, and each row has been read and filed under its
-customer's or its order's id. They stop at the figures that the report is printed from, and hold for
-any input that isn't refused.
+customer's or its order's id, or as spend. They stop at the figures that the report and the statement
+are printed from, and hold for any input that isn't refused.
 
 **From events to customers**
 - Each order is kept once, under its own buyer. Each customer has all of their own contacts, once
   each, and nobody else's.
 - An order's returns add up to the return rows that name it, and to no more than its value. A return
   is set aside only if its order isn't in the input.
-- The check on currencies lets no second one through. That it's given every order's and return's
-  currency is only tested.
+- The check on currencies lets no second one through. That it's given the currency of every order,
+  return and spend row is only tested.
 
 **For one order**
 - Under every method, its shares add up to its value to the cent, and none is negative.
@@ -125,11 +177,22 @@ any input that isn't refused.
   after" it just when there's none at its time or later and it isn't from a payment page. Adding up
   those counts is only tested.
 
-These are only tested: reading the files and the rules, that valid input is accepted and wrong input
-refused, that no line is swallowed in silence, the warnings, the sizes of the fading weights, who
-gets a cent that's left over, that returns are applied oldest first, that the order of rows and files
-doesn't matter, "Would claim", the disputed paths, and the printing. Apart from warnings and errors,
-every word and figure that `report` and `order` print is compared with an independent model's, on
-small generated histories with generated rules, half-lives and times.
+**For the statement's figures**
+- Under every method, a channel's net over all the periods equals its credit after returns in the
+  report, to the cent. Which period each order and return goes to is only tested.
+- A channel's spend in a period is the sum of its own spend rows in that period, so each cent is
+  counted once. Finding a row's period is only tested.
+- A ROAS is rounded to the nearest hundredth, with halves away from zero. Writing it out is only
+  tested.
 
-An order's returns are also checked against its value on every run, just before it's shared out.
+That a closed period stays closed is only tested, by cutting generated histories off after each of
+their periods. So are the headings' figures, the totals, and which periods and channels are listed.
+
+These are only tested too: reading the files and the rules, that valid input is accepted and wrong
+input refused, that no line is swallowed in silence, the warnings, the sizes of the fading weights,
+who gets a cent that's left over, that returns are applied oldest first, that the order of rows and
+files doesn't matter, "Would claim", the disputed paths, and the printing. Apart from warnings, errors
+and the CSV's header, every word and figure that the three commands print is compared with an
+independent model's, on small generated histories with generated rules, half-lives and times.
+
+An order's returns are also checked against its value on every run, before they're taken back.
