@@ -1,7 +1,10 @@
 # Notes
 
 ## Open questions about the spec
-None.
+- May `pass_on` give credit to a click or an email that isn't on the order's path? The ticket says
+  "the buyer's latest", but that one may be beyond its time limit, from a payment page, or before the
+  previous order, and rules 2, 3 and 5 say that those earn nothing. So they're skipped as views are,
+  and the latest one on the path receives. If the path has none, the contact keeps its shares.
 
 ## Rules that must always hold
 1. Under every method, an order's shares add up to its value, to the cent.
@@ -19,6 +22,9 @@ None.
 11. Under every method, a channel's net over all the periods equals its credit in `report`, to the
     cent.
 12. Each cent of spend appears in exactly one period, under its own channel.
+13. Without `pass_on`, or with an empty list, no share moves.
+14. Passing on moves credit, and never makes or loses a cent of it.
+15. A return takes nothing from a contact that passed its shares on.
 
 ## Other rules
 - A path starts after the buyer's previous order, even a free or a returned one.
@@ -53,6 +59,8 @@ None.
   `view_limit`. Its own `view_limit` may be longer than its `limit`.
 - Disputed paths with the same amount are listed by their channels' names. A path with nothing in
   dispute isn't listed.
+- Money in dispute is worked out for each order, and then added up for its path. Two orders on one
+  path may pass their shares to different channels, and they don't cancel out.
 - A contact or a spend row whose channel is named `(no contact)` is refused.
 - A column that's read can't be there twice, and a row needs as many cells as the header.
 - Empty rows are skipped. A contact or an order with no customer is refused, so give each guest an
@@ -72,3 +80,7 @@ None.
 - Any contact spares its channel the warning about spend, even one that earns nothing.
 - In the tables, a ROAS has thousands separators, as amounts do.
 - A control character in a channel's name is printed as U+FFFD, in CSV too.
+- A view of a channel in `pass_on` passes its shares on too. `order` says "passed to" even if the
+  shares were all 0.00.
+- A name that's in both `channels` and `pass_on`, and that no contact has, gets one warning in all.
+  A blank name is warned of like any other.
