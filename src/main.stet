@@ -16,7 +16,7 @@ import ./summary
 
 // Rebuilds the advertising contacts that led to each order, and shares out its revenue.
 data Options {
-  rules: cli.File?,  // a JSON file of time limits, payment hosts and the half-life
+  rules: cli.File?,  // a JSON file of time limits, payment hosts, the half-life and pass_on
   command: Command,
 }
 
@@ -97,7 +97,7 @@ fn load_history(files: [cli.File], policy: Policy) -> History {
   for file in files { collector.add_file(file.text(), io.read_text(file.path())) }
   history = collector.finish()
   for warning in history.warnings() { warn(warning) }
-  for channel in history.unused(policy.channel_limits.keys()) {
+  for channel in history.unused(policy.named_channels()) {
     warn("the rules list the channel \"{channel}\", but no contact has it")
   }
 

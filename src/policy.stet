@@ -48,6 +48,12 @@ pub data Policy {
   default_limits: Limits = Limits { usual: standard_limit, view: standard_limit },
   half_life: HalfLife = standard_half_life,
   payment_hosts: Set<Text> = Set.of(known_payment_hosts),
+  pass_on: Set<Text> = Set(),  // The channels whose contacts pass their shares to an earlier one.
+}
+
+// Every channel that the rules name, once each.
+pub fn Policy.named_channels(self) -> List<Text> {
+  Set.of(@channel_limits.keys() + @pass_on.keys()).keys()
 }
 
 pub fn Policy.limits_of(self, channel: Str) -> Limits {

@@ -30,6 +30,7 @@ data Rules is Json {
   half_life: Span?,
   payment_hosts: List<Text> = [],
   not_payment_hosts: List<Text> = [],
+  pass_on: List<Text> = [],
 }
 
 pub data BadRules { problem: Text }
@@ -45,6 +46,7 @@ pub fn parse(source: [u8]) -> Policy {
     default_limits: limits_of(ChannelRules { limit: none, view_limit: none }, rules),
     half_life,
     payment_hosts: payment_hosts(rules),
+    pass_on: Set.of(rules.pass_on.map(written => contacts.channel_name(written))),
   }
 }
 

@@ -58,3 +58,11 @@ test "the rules spell a channel or a host as the events do" {
   expect parsed.payment_hosts.has("3d-secure.example")
     and not parsed.payment_hosts.has("klarna.com")
 }
+
+expect parse(`{"pass_on": []}`) == Policy {}
+expect parse(`{"pass_on": [" Direct ", "ÉTÉ", "direct"]}`).pass_on.keys() == ["direct", "été"]
+
+test "pass_on has to be a list of names" {
+  value = each(`"direct"`, `null`, `true`, `{"direct": true}`, `["direct", 1]`, `[null]`, `[["a"]]`)
+  expect problem_in("\{\"pass_on\": {value}}").contains("pass_on")
+}
