@@ -1,6 +1,6 @@
 // Finds the paths on which the methods disagree most.
 import ./credit { Share, is_balanced }
-import ./methods { Method }
+import ./methods { ByMethod, Method }
 import ./orders { Money, Order }
 import ./totals { Totals }
 
@@ -8,7 +8,7 @@ import ./totals { Totals }
 pub type Route = List<Text>
 
 // The orders that took one route.
-pub data Traffic { totals: Totals, largest_id: Text, largest_net: Money }
+pub data Traffic { totals: Totals, disputed: Money, largest_id: Text, largest_net: Money }
 
 pub data Dispute { route: Route, disputed: Money, traffic: Traffic }
 
@@ -25,11 +25,13 @@ pub fn Routes.add(edit self, order: Order, shares: [Share]) {
   net = order.net()
   edit traffic = @traffic.get_or_insert_by(route, () => Traffic {
     totals: Totals(),
+    disputed: 0,
     largest_id: order.id,
     largest_net: net,
   })
 
   traffic.totals.add(order, shares)
+  traffic.disputed += net - agreed(shares)
   if (-net, order.id[..]) < (-traffic.largest_net, traffic.largest_id[..]) {
     traffic.largest_id = order.id
     traffic.largest_net = net
@@ -42,23 +44,22 @@ fn route_of(shares: [Share]) -> Route {
   route
 }
 
-// Returns the net revenue that goes to different channels under different methods. What a channel
-// gets under its worst method is agreed, and the rest is disputed.
-fn disputed(totals: Totals) -> Money {
-  var agreed: Money = 0
-  for _, credit in totals.channels {
-    agreed += min(credit.kept.first, min(credit.kept.last, credit.kept.fading))
+// Returns how much of one order's net value goes to the same channel under every method. That can
+// only be the first share's channel, since first contact gives nothing to any other.
+fn agreed(shares: [Share]) -> Money {
+  var kept = ByMethod {}
+  for share in shares {
+    if share.channel() == shares[0].channel() { kept = kept.plus(share.kept) }
   }
 
-  totals.net() - agreed
+  min(kept.first, min(kept.last, kept.fading))
 }
 
 // Returns at most `count` routes, with the most disputed money first.
 pub fn Routes.most_disputed(self, count: Size) -> List<Dispute> {
   var ranking = List<(Money, read Route)>()
   for route, traffic in @traffic {
-    amount = disputed(traffic.totals)
-    if amount > 0 { ranking.push((amount, route)) }
+    if traffic.disputed > 0 { ranking.push((traffic.disputed, route)) }
   }
 
   ranking.sort_by(((amount, route)) => (-amount, route[..]))
