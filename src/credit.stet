@@ -2,14 +2,16 @@
 import ./contacts { Contact, no_contact }
 import ./methods { ByMethod, Method }
 import ./orders { Amount, Money, Order, Return, cents_of }
+import ./passing
 import ./policy { HalfLife, Policy }
 import ./road { Purchase }
 
 // One contact's part of an order. An order that no contact led to has one share, with no contact.
 pub data Share {
   contact: Contact?,
-  earned: ByMethod,
-  kept: ByMethod,  // What's left after returns.
+  passed_to: Int? = none,  // The position of the share that got this one's credit.
+  earned: ByMethod,        // After passing on.
+  kept: ByMethod,          // What's left after returns.
 }
 
 pub fn Share.channel(self) -> Str {
@@ -75,14 +77,16 @@ pub fn share_out(
   }
 
   path = road.path_to(Purchase { at: order.at, previous }, contacts, policy)
-  first = split(order.amount, path, :first, policy.half_life)
-  last = split(order.amount, path, :last, policy.half_life)
-  fading = split(order.amount, path, :fading, policy.half_life)
+  receivers = passing.receivers(path, policy)
+  first = passing.pass_on(split(order.amount, path, :first, policy.half_life), receivers)
+  last = passing.pass_on(split(order.amount, path, :last, policy.half_life), receivers)
+  fading = passing.pass_on(split(order.amount, path, :fading, policy.half_life), receivers)
   first_kept = after_returns(first, order.returns)
   last_kept = after_returns(last, order.returns)
   fading_kept = after_returns(fading, order.returns)
   shares = List.filled_by(first.size, index => Share {
     contact: path.get(index),
+    passed_to: if path.is_empty() { none } else { receivers[index] },
     earned: ByMethod { first: first[index], last: last[index], fading: fading[index] },
     kept: ByMethod { first: first_kept[index], last: last_kept[index], fading: fading_kept[index] },
   })

@@ -1,6 +1,6 @@
 import ./orders { Amount, Return }
 import ./policy { Policy }
-import ./samples { click, day }
+import ./samples { click, day, view }
 
 // Adds an order whose contacts, named by the words of `path`, are a half-life apart.
 fn Routes.sell(edit self, id: Str, amount: Amount, path: Str, returned: Amount = 0) {
@@ -39,4 +39,19 @@ test "nothing is disputed with one channel, with none, or after a full return" {
   routes.sell("B", 5, "")
   routes.sell("C", 5, "a b", returned: 5)
   expect routes.ranking() == []
+}
+
+test "orders on one route that pass to different channels each keep their own dispute" {
+  policy = Policy { pass_on: Set.of([Text("direct")]) }
+  var routes = Routes()
+
+  // Past a view of b, a gets at least 50.00 under every method. With a click, all 70.00 is
+  // disputed.
+  for middle in [view("b", day(7)), click("b", day(7))] {
+    order = Order { id: middle.kind.name, at: day(28), amount: 70 }
+    contacts = [click("a", day(0)), middle, click("direct", day(14))]
+    routes.add(order, credit.share_out(order, none, contacts, policy))
+  }
+
+  expect routes.ranking() == ["a>b>direct 90.00 click"]
 }

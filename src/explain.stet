@@ -32,7 +32,9 @@ fn contact_table(customer: Customer, order: Order, shares: [Share], policy: Poli
   var rows: List<List<Text>> = [header("Earned")], unlisted = shares
   for contact in customer.contacts {
     if unlisted.first() is some(share) and share.contact == contact {
-      rows.push(label(contact) + display.method_cells(share.earned))
+      var row = label(contact) + display.method_cells(share.earned)
+      if share.passed_to is some(receiver) { row.push("passed to {shares[receiver].channel()}") }
+      rows.push(row)
       unlisted = unlisted[1..]
     } else {
       rows.push(label(contact) + ["-", "-", "-", reason(contact, purchase, policy)])

@@ -53,6 +53,20 @@ pub fn path_to(world: World, sale: Sale) -> List<Touch> {
   })
 }
 
+// Walks back along the path, to the first that may have this one's shares of the sale.
+pub fn receiver_of(world: World, sale: Sale, giver: Touch) -> Touch? {
+  listed = world.settings.pass_on
+  if not listed.has(giver.channel) { return none }
+  path = path_to(world, sale)
+  for touch in reverse path[..try path.find(giver)] {
+    if worlds.kinds[touch.kind] is "click" | "email" and not listed.has(touch.channel) {
+      return touch
+    }
+  }
+
+  none
+}
+
 // Weight doubles forward from the path's start, where the program halves it back from the end.
 // Whole half-lives are exact, so shares that should tie for a cent do.
 fn grown_weight(elapsed: Int, half_life: Int) -> i128 {
@@ -91,7 +105,12 @@ pub fn parts_of(world: World, sale: Sale, method: Method) -> List<Part> {
   })
 
   if path.is_empty() { weights = [1] }
-  earned = apportion(sale.cents, weights)
+  var earned = List.filled(weights.size, 0)
+  for index, cents in apportion(sale.cents, weights) {
+    receiver = if path.is_empty() { none } else { receiver_of(world, sale, path[index]) }
+    earned[path.find_where(touch => touch == receiver) else index] += cents
+  }
+
   var kept = copy earned
   for refund in sale.refunds.sorted_by(each => (each.at, each.cents)) {
     for index, cents in apportion(refund.cents, kept.map(held => i128(held))) {

@@ -133,7 +133,7 @@ fn route(world: World, sale: Sale) -> List<Text> {
   steps
 }
 
-// This goes order by order, where the program adds up a route's orders first.
+// This tries every channel, where the program only looks at the first contact's.
 fn disputed(world: World, sale: Sale) -> Int {
   first_kept = credit(world, [sale], :first)
   agreed = first_kept.map((channel, sums) => {
@@ -216,7 +216,9 @@ fn earned_lines(world: World, sale: Sale) -> List<Text> {
   path = path_to(world, sale)
   for touch in model.distinct_touches(world).filter(each => each.buyer == sale.buyer) {
     if path.find(touch) is some(index) {
-      lines.push("{label(touch)}|{cells(method => parts_of(world, sale, method)[index].earned)}")
+      figures = cells(method => parts_of(world, sale, method)[index].earned)
+      note = model.receiver_of(world, sale, touch).map(to => "|passed to {channels[to.channel]}")
+      lines.push("{label(touch)}|{figures}{note else ""}")
     } else {
       lines.push("{label(touch)}|-|-|-|{reason(world, touch, sale)}")
     }

@@ -29,6 +29,7 @@ pub data Settings {
   by_channel: List<Limits>,
   adds_bank: Bool,
   drops_klarna: Bool,
+  pass_on: List<Int>,  // A channel may be there twice.
 }
 
 pub data World { settings: Settings, touches: List<Touch>, sales: List<Sale> }
@@ -52,6 +53,7 @@ pub fn make_world(edit rng: random.Rng, timing: Timing) -> World {
     by_channel: List.filled_by(channels.size, _ => make_limits(edit rng, step)),
     adds_bank: rng.below(2) == 0,
     drops_klarna: rng.below(2) == 0,
+    pass_on: List.filled_by(pick(edit rng, [0, 0, 1, 2]), _ => rng.below(channels.size)),
   }
 
   touches = List.filled_by(rng.below(40), _ => Touch {
@@ -137,6 +139,11 @@ pub fn Settings.json(self) -> Text {
   fields.push("\"channels\": \{{own.join(", ")}}")
   if @adds_bank { fields.push(`"payment_hosts": ["bank.example"]`) }
   if @drops_klarna { fields.push(`"not_payment_hosts": ["klarna.com"]`) }
+  if not @pass_on.is_empty() {
+    names = @pass_on.map(index => "\"{channels[index]}\"")
+    fields.push("\"pass_on\": [{names.join(", ")}]")
+  }
+
   "\{{fields.join(", ")}}"
 }
 
