@@ -62,31 +62,77 @@ pub fn share_out(
   claim result.size == max(earners.size, 1)
   claim every i in 0..result.size { result[i].contact == earners.get(i) }
   claim result[0].earned.first == order.amount
-  claim result[result.size - 1].earned.last == order.amount
   claim every i in 1..result.size { result[i].earned.first == 0 }
-  claim every i in 0..result.size - 1 { result[i].earned.last == 0 }
+  spec last_holder =
+    passing.receiver_of(earners.size - 1, earners, policy) else max(earners.size - 1, 0)
+  claim every i in 0..result.size {
+    result[i].earned.last.units == if i == last_holder { order.amount.units } else { 0 }
+  }
+
+  // A contact that passes on holds nothing, so a return has nothing to take from it.
+  claim every i in 0..result.size {
+    result[i].passed_to == passing.receiver_of(i, earners, policy)
+  }
+
+  claim every share in result {
+    share.passed_to is none or (share.earned == ByMethod {} and share.kept == ByMethod {})
+  }
+
   claim every method: Method {
     result.map(share => share.kept.under(method))
       == held_after(result.map(share => share.earned.under(method)), order.returns)
   }
 
-  // The returns play no part in what's earned.
+  // Shares are rounded and then passed on whole. The returns play no part in what's earned.
   claim every method: Method {
-    result.map(share => share.earned.under(method))
-      == split(order.amount, road.path_to(purchase, contacts, policy), method, policy.half_life)
+    result.map(share => share.earned.under(method)) == passing.pass_on(
+      split(order.amount, road.path_to(purchase, contacts, policy), method, policy.half_life),
+      receivers_of(road.path_to(purchase, contacts, policy), policy),
+    )
+  }
+
+  // With no channel listed, nothing moves.
+  claim if policy.pass_on.is_empty() {
+    every method: Method {
+      result.map(share => share.earned.under(method))
+        == split(order.amount, road.path_to(purchase, contacts, policy), method, policy.half_life)
+    }
   }
 
   path = road.path_to(Purchase { at: order.at, previous }, contacts, policy)
-  receivers = passing.receivers(path, policy)
+  receivers = receivers_of(path, policy)
   first = passing.pass_on(split(order.amount, path, :first, policy.half_life), receivers)
   last = passing.pass_on(split(order.amount, path, :last, policy.half_life), receivers)
   fading = passing.pass_on(split(order.amount, path, :fading, policy.half_life), receivers)
+  prove every i in 0..first.size {
+    first[i].units == if i == 0 { order.amount.units } else { 0 }
+  } by {
+    passing.lone_amount(0, i, split(order.amount, path, :first, policy.half_life), receivers)
+  }
+
+  prove every i in 0..last.size {
+    last[i].units == if i == last_holder { order.amount.units } else { 0 }
+  } by {
+    passing.lone_amount(
+      last.size - 1,
+      i,
+      split(order.amount, path, :last, policy.half_life),
+      receivers,
+    )
+  }
+
+  prove if policy.pass_on.is_empty() {
+    first == split(order.amount, path, :first, policy.half_life)
+      and last == split(order.amount, path, :last, policy.half_life)
+      and fading == split(order.amount, path, :fading, policy.half_life)
+  }
+
   first_kept = after_returns(first, order.returns)
   last_kept = after_returns(last, order.returns)
   fading_kept = after_returns(fading, order.returns)
   shares = List.filled_by(first.size, index => Share {
     contact: path.get(index),
-    passed_to: if path.is_empty() { none } else { receivers[index] },
+    passed_to: receivers[index],
     earned: ByMethod { first: first[index], last: last[index], fading: fading[index] },
     kept: ByMethod { first: first_kept[index], last: last_kept[index], fading: fading_kept[index] },
   })
@@ -133,6 +179,15 @@ fn split(amount: Amount, path: [Contact], method: Method, half_life: HalfLife) -
   if path.is_empty() { return [amount] }
   Money(amount).split_by_weights(methods.weigh(path, method, half_life))
     else panic("some contact has weight")
+}
+
+// Who each share is passed to, if anyone. An empty path still has its one share.
+fn receivers_of(path: [Contact], policy: Policy) -> List<Int?> {
+  claim if policy.pass_on.is_empty() {
+    every receiver in result { receiver is none }
+  }
+
+  if path.is_empty() { [none] } else { passing.receivers(path, policy) }
 }
 
 // Each return is split by what the shares still hold. Splitting it by the original weights would

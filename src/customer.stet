@@ -67,7 +67,8 @@ pub fn Customer.shares_of(self, order: Order, policy: Policy) -> List<Share> {
     }
   }
 
-  // The shares are oldest first. First contact gives it all to the first, and last to the last.
+  // The shares are oldest first. First contact gives it all to the first, and last to the last,
+  // or to the one that it passed its shares to.
   claim every i in 0..result.size {
     every j in 0..i {
       result[j].contact is some(earlier)
@@ -77,16 +78,31 @@ pub fn Customer.shares_of(self, order: Order, policy: Policy) -> List<Share> {
   }
 
   claim result[0].earned.first == order.amount
-  claim result[result.size - 1].earned.last == order.amount
+  claim result[result[result.size - 1].passed_to else (result.size - 1)].earned.last == order.amount
 
-  // Nobody gets a cent as the first contact or the last, if one that may earn was earlier or later.
-  claim every share in result {
+  // Nobody gets a cent as the first contact or the last, if one that may earn was earlier or later,
+  // unless the last passed it to them.
+  claim every i, share in result {
     every rival in @contacts {
       if road.may_earn(rival, @purchase_at(order.at), policy) {
         share.contact is some(contact)
           and (share.earned.first == 0 or contact.at <= rival.at)
-          and (share.earned.last == 0 or rival.at <= contact.at)
+          and (share.earned.last == 0
+            or rival.at <= contact.at
+            or result[result.size - 1].passed_to == i)
       }
+    }
+  }
+
+  // Only a listed channel passes on, and only to an earlier click or email of one that isn't.
+  claim every i, share in result {
+    if share.passed_to is some(to) {
+      0 <= to < i
+        and share.contact is some(giver)
+        and policy.pass_on.has(giver.channel)
+        and result[to].contact is some(receiver)
+        and receiver.kind != :view
+        and not policy.pass_on.has(receiver.channel)
     }
   }
 
