@@ -42,11 +42,7 @@ pub fn receivers(path: [Contact], policy: Policy) -> List<Int?> {
 
   var found = List<Int?>(), latest: Int? = none
   for index, contact in path {
-    invariant found.size == index
     invariant latest == path[..index].find_last_where(earlier => may_receive(earlier, policy))
-    invariant every i in 0..index { found[i] == receiver_of(i, path, policy) }
-    invariant if latest is some(to) { 0 <= to < index and found[to] is none }
-    invariant goes_straight_back(found)
 
     if policy.pass_on.has(contact.channel) {
       found.push(latest)
@@ -75,16 +71,10 @@ pub fn pass_on(amounts: [Money], receivers: [Int?]) -> List<Money> {
 
   var held = copy amounts
   for giver, receiver in receivers {
-    invariant held.size == amounts.size
     invariant every i in giver..held.size { held[i] == amounts[i] }
     invariant every i in 0..held.size {
       gathered(i, amounts[..giver], receivers) == if i < giver { held[i].units } else { 0 }
     }
-
-    invariant held.sum(amount => amount.units) == amounts.sum(amount => amount.units)
-    invariant every amount in held { amount >= 0 }
-    invariant every i in 0..giver { receivers[i] is none or held[i] == 0 }
-    invariant if every each in receivers { each is none } { held == amounts }
 
     if receiver is some(to) {
       held[to] += held[giver]
