@@ -70,3 +70,9 @@ test "a return is split by what's held after passing" {
   expect kept(3, equals(), returned: 0.01)
     == ["a 2.99 0.00 1.00", "b 0.00 2.99 1.99", "direct 0.00 0.00 0.00"]
 }
+
+test "the largest amount is passed on whole" {
+  all: Amount = 92_233_720_368_547_758.07
+  expect kept(all, [click("a", day(9)), click("direct", day(10)), click("organic", day(11))])[0]
+    == "a {all} {all} {all}"
+}

@@ -41,6 +41,26 @@ grep -q "^Total .* $net  *$net  *$net\$" report
 "$PROGRAM" order C events.csv > order
 [ "$(grep -c ' click ' order)" = 200000 ]
 
+# Some channels pass on, and one click has a very long run of direct visits after it.
+echo '{"pass_on": ["direct", "channel 1", "channel 2"]}' > passing.json
+awk 'BEGIN {
+  print "time,type,customer,channel,order,amount"
+  print "2026-03-01T00:00:00Z,click,regular,search,,"
+  for (i = 0; i < 200000; i++) printf "2026-03-02T00:00:00.%06dZ,click,regular,direct,,\n", i
+  print "2026-03-03T00:00:00Z,order,regular,,R,10000.00"
+  print "2026-03-04T00:00:00Z,return,,,R,1000.00"
+}' > direct.csv
+
+"$PROGRAM" report --rules passing.json events.csv direct.csv > report
+grep -Eq '^Total .*( +3,957,009\.99){3}$' report
+grep -Eq '^search +30d( +9,000\.00){4}$' report
+
+"$PROGRAM" order R --rules passing.json direct.csv > order
+[ "$(grep -c ' passed to search$' order)" = 200000 ]
+
+"$PROGRAM" statement --csv --rules passing.json direct.csv > statement
+grep -Eq '^2026-03,search,0\.00(,10000\.00,1000\.00,9000\.00,){3}$' statement
+
 # Ten years of spend, and an order that comes back a cent at a time, in 960 different weeks.
 awk 'BEGIN {
   print "time,type,customer,channel,order,amount"
