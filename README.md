@@ -132,12 +132,34 @@ optional, and lengths of time are written as `"30d"`, `"12h"` or `"1d12h"`.
 | `half_life` | The time in which a fading weight halves | 7 days |
 | `payment_hosts` | Hosts to add to the list of payment pages | PayPal, Stripe, Klarna and [others](src/policy.stet) |
 | `not_payment_hosts` | Hosts to take off that list, as when you advertise on one | none |
+| `pass_on` | Channels whose contacts [pass their credit back](#passing-credit-back) | none |
 
-A channel that's in `channels`, but that no contact in the input has, gets a warning, since it may be
-misspelled.
+Channels' names ignore case and surrounding spaces. One that's in `channels` or `pass_on`, but that no
+contact in the input has, gets a warning, since it may be misspelled.
 
 No list of payment pages is complete, so a shop must add its own to `payment_hosts`, such as its
 buyers' banks. Until then, they earn credit like any other referral.
+
+### Passing credit back
+
+People often click an ad, and come back later by typing your address. With `{"pass_on": ["direct"]}`,
+the ad gets that visit's credit:
+
+    Earned                Type   Channel  First contact  Last contact  Fading weight
+    2026-03-01T12:00:00Z  click  search           90.00         90.00          90.00
+    2026-03-08T12:00:00Z  click  direct            0.00          0.00           0.00  passed to search
+
+- A contact of a listed channel passes its shares, under all three methods, to the latest click or
+  email before it **on the order's path** whose channel isn't listed. If there's none, it keeps them.
+  "Before" follows the order in which `order` lists contacts, also at the same instant.
+- So views are skipped, and so are the contacts that can't earn from the order: those beyond their
+  time limit, from a payment page, or before the previous order.
+- Shares are worked out and rounded as usual, and then passed on whole. Returns are split by what each
+  contact holds after that. The report's credit and disputed paths, and `statement`, use those shares.
+- A contact that passes on is still a step of its path. It counts in the report's counts and in "Would
+  claim", and its channel is still listed, even with all zeros.
+
+Like any change of the rules, changing `pass_on` changes the statements of past periods too.
 
 ## What's proved, and what's tested
 
@@ -161,8 +183,11 @@ are printed from, and hold for any input that isn't refused.
   host, or a subdomain of one. Finding that host, in a plain or an encoded address, and what's on
   the list, are only tested.
 - Every other contact of that customer is on its path, oldest first. First contact gives everything
-  to the earliest of them, and last contact to the latest. Which of several at the same instant
-  that is, is only tested.
+  to the earliest of them, and last contact to the latest, or to the one that it passes on to. The
+  order of contacts at the same instant is only tested.
+- A contact of a channel in `pass_on` passes its rounded shares, whole, to the latest click or email
+  before it on the path whose channel isn't listed, if there is one. It's left with nothing, and
+  returns take nothing from it. No other share moves, so with no channel listed, none does.
 - Its returns take back exactly their amount, and never more from a share than it received.
 - Splitting one return takes from each share in proportion to what it holds, to within a cent. That
   each of an order's returns is split that way is only tested.
