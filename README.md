@@ -163,34 +163,35 @@ Like any change of the rules, changing `pass_on` changes the statements of past 
 
 ## What's proved, and what's tested
 
-The proofs start once the rules have been read, and each row has been read and filed under its
-customer's or its order's id, or as spend. They stop at the figures that the report and the statement
-are printed from, and hold for any input that isn't refused.
+The proofs cover the calculation, from the rows that have been read to the figures that will be
+printed. Reading the files and the rules, filing each row under its customer or its order, and the
+printing are only tested. What's proved holds for any run that gives an answer, but it isn't proved
+that every run does.
 
 **From events to customers**
 - Each order is kept once, under its own buyer. Each customer has all of their own contacts, once
   each, and nobody else's.
 - An order's returns add up to the return rows that name it, and to no more than its value. A return
   is set aside only if its order isn't in the input.
-- The check on currencies lets no second one through. That it's given the currency of every order,
-  return and spend row is only tested.
+- The check on currencies refuses a second currency. That every order, return and spend row goes
+  through that check is only tested.
 
 **For one order**
 - Under every method, its shares add up to its value to the cent, and none is negative.
 - A contact earns nothing from it if it came after it, is beyond its time limit, or came at or
   before the time of an earlier order by that customer.
 - A contact earns nothing if the host in its referrer or in its channel's name is a listed payment
-  host, or a subdomain of one. Finding that host, in a plain or an encoded address, and what's on
-  the list, are only tested.
+  host, or a subdomain of one. What's on the list is only tested. So is finding the host, which
+  [misses some labeled and partly encoded addresses](REVIEWS.md#bugs).
 - Every other contact of that customer is on its path, oldest first. First contact gives everything
   to the earliest of them, and last contact to the latest, or to the one that it passes on to. The
   order of contacts at the same instant is only tested.
 - A contact of a channel in `pass_on` passes its rounded shares, whole, to the latest click or email
   before it on the path whose channel isn't listed, if there is one. It's left with nothing, and
-  returns take nothing from it. No other share moves, so with no channel listed, none does.
+  returns take nothing from it. No other share moves, so with no channel listed, none does. That
+  your whole `pass_on` list is applied to every order is only tested.
 - Its returns take back exactly their amount, and never more from a share than it received.
-- Splitting one return takes from each share in proportion to what it holds, to within a cent. That
-  each of an order's returns is split that way is only tested.
+- Each return takes from each share in proportion to what it still holds, to within a cent.
 
 **For the report's figures**
 - Each order and each of its returns is counted once.
@@ -198,26 +199,27 @@ are printed from, and hold for any input that isn't refused.
   and after returns. So a return only takes from the channels that received its order.
 - A channel keeps between nothing and what it earned, and what the channels keep adds up to the net
   revenue.
-- A contact is judged to be "on a path" just when it's on some order's path, and to have "no order
-  after" it just when there's none at its time or later and it isn't from a payment page. Adding up
-  those counts is only tested.
+- A contact counts as "on a path" if some order's path has it, and not otherwise. Payment pages
+  aside, it has "no order after" it if its customer never ordered at that time or later, and not
+  otherwise. Adding up those counts is only tested.
 
 **For the statement's figures**
 - Under every method, a channel's net over all the periods equals its credit after returns in the
-  report, to the cent. Which period each order and return goes to is only tested.
+  report, to the cent. Its net in any one period is only tested, and so are the CSV's earned and
+  returned columns.
 - A channel's spend in a period is the sum of its own spend rows in that period, so each cent is
   counted once. Finding a row's period is only tested.
-- A ROAS is rounded to the nearest hundredth, with halves away from zero. Writing it out is only
-  tested.
+- A ROAS is rounded to the nearest hundredth, with halves away from zero. That the right net is
+  divided by the right spend is only tested.
 
 That a closed period stays closed is only tested, by cutting generated histories off after each of
 their periods. So are the headings' figures, the totals, and which periods and channels are listed.
 
-These are only tested too: reading the files and the rules, that valid input is accepted and wrong
-input refused, that no line is swallowed in silence, the warnings, the sizes of the fading weights,
-who gets a cent that's left over, that returns are applied oldest first, that the order of rows and
-files doesn't matter, "Would claim", the disputed paths, and the printing. Apart from warnings, errors
-and the CSV's header, every word and figure that the three commands print is compared with an
-independent model's, on small generated histories with generated rules, half-lives and times.
+These are only tested too: that valid input is accepted and wrong input refused, that no line is
+swallowed in silence, the warnings, the sizes of the fading weights, who gets a cent that's left
+over, that returns are applied oldest first, that the order of rows and files doesn't matter, "Would
+claim" and the disputed paths. Apart from warnings, errors and the CSV's header, every word and
+figure that the three commands print is compared with an independent model's, on small generated
+histories with generated rules, half-lives and times.
 
 An order's returns are also checked against its value on every run, before they're taken back.
