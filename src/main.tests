@@ -404,6 +404,22 @@ test "a heading that only resembles referrer is ignored, with a warning" with sc
   })
 }
 
+test "a heading that only resembles currency is ignored, with a warning" with scenarios {
+  with_example(() => {
+    rows = """
+      time,type,customer,order,amount,Currency Code
+      2026-03-03T00:00:00Z,order,ann,1,100,EUR
+      2026-03-03T00:00:00Z,order,bo,2,10000,JPY
+      """
+
+    write_file("e.csv", rows)
+    shown = report_on("e.csv")
+    expect shown.exit_code == 0 and has_row(shown.stdout, "2 orders 10,100.00")
+    expect shown.stderr
+      == "road: warning: e.csv has no currency column, and \"Currency Code\" is ignored, so different currencies may be added together\n"
+  })
+}
+
 test "a rule for a misspelled channel changes nothing, and gets a warning" with scenarios {
   with_example(() => {
     rows = """
