@@ -465,6 +465,31 @@ test "each heading that may be a file's referrer is named" (seed: u64) with scen
   })
 }
 
+test "each heading that may be the currency of a file's amounts is named" (seed: u64)
+    with scenarios {
+  var rng = random.new(seed)
+  with_example(() => {
+    lookalikes = ["Currency Code", " ORDER_CURRENCY ", "cUrReNcY2", "shop.currency", "Concurrency"]
+    var expected = List<Text>()
+    for file in ["a.csv", "b.csv"] {
+      amount: Text = pick(edit rng, ["amount", " AMOUNT", "amounts"])
+      exact: Text = pick(edit rng, ["", "", "currency", " Currency"])
+      var headings = some_of(edit rng, lookalikes) + some_of(edit rng, ["referrer", "current"])
+      headings += ["time", "type", amount, exact]
+      rng.shuffle(edit headings)
+      write_file(file, headings.join(","))
+      if amount == "amounts" or not exact.is_empty() { continue }
+      expected += headings
+        .filter(name => lookalikes.has(name))
+        .map(name => "road: warning: {file} has no currency column, and \"{name}")
+    }
+
+    write_sales(sale_rows("1", "5", []))
+    shown = report_on("a.csv in.csv b.csv")
+    expect shown.exit_code == 0 and quoted_in(shown.stderr) == expected
+  })
+}
+
 test "just the channels in the rules that no contact has are named" (seed: u64) with scenarios {
   var rng = random.new(seed)
   with_example(() => {
