@@ -17,7 +17,9 @@
 6. The report never shows more or less revenue than the shop earned.
 7. The order of the rows and files never changes the answer.
 8. No line of a file is swallowed by another row without a refusal or a warning.
-9. Amounts that are marked with different currencies are never added together.
+9. Amounts that are marked with different currencies are never added together. Nor are amounts added
+   in silence when a file's only currency column was ignored for having more than "currency" in its
+   heading.
 10. A closed period stays closed: adding events dated after it never changes its figures.
 11. Under every method, a channel's net over all the periods equals its credit in `report`, to the
     cent.

@@ -119,6 +119,11 @@ currency, in any of the files. Even a repeated row counts, and so does a return 
 Case and surrounding spaces don't matter, an empty cell names none, and a contact's currency is
 ignored.
 
+If a file has an `amount` column and no `currency` column, each heading that contains "currency" in
+any case, such as `Currency Code`, gets a warning. That column is still ignored and the amounts are
+still added, so rename it to have it checked. A heading without that word, such as `CCY` or `Währung`,
+gets no warning.
+
 ## Rules
 
 `--rules` names a JSON file like [example/rules.json](example/rules.json). All of its settings are

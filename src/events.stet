@@ -26,8 +26,9 @@ pub data BadInput { place: Place, problem: Text }
 // What a file has that's allowed, but may be a mistake.
 pub data Doubts {
   file: Text,
-  multiline_rows: List<Int> = [],       // The line on which each starts.
-  possible_referrers: List<Text> = [],  // Headings that were ignored, if there's no referrer.
+  multiline_rows: List<Int> = [],        // The line on which each starts.
+  possible_referrers: List<Text> = [],   // Headings that were ignored, if there's no referrer.
+  possible_currencies: List<Text> = [],  // Likewise, if there's an amount and no currency.
 }
 
 type BadRow { problem: Text }
@@ -58,7 +59,11 @@ pub fn read_each<E>(file: Str, text: Str, handle: fn(take Event, Int) fails E) -
     }
 
     if not header.positions.has(:referrer) {
-      doubts.possible_referrers = reader.row.filter(name => name.lower_ascii().contains("refer"))
+      doubts.possible_referrers = headings_with("refer", reader.row)
+    }
+
+    if header.positions.has(:amount) and not header.positions.has(:currency) {
+      doubts.possible_currencies = headings_with("currency", reader.row)
     }
 
     while next_row(edit reader, header.positions, edit doubts) {
@@ -121,6 +126,10 @@ fn parse_header(headings: [Text]) -> Header {
 fn column_named(heading: Str) -> Column? {
   name = unicode.name_key(heading)
   if name == "referer" { :referrer } else { Column.all.first_where(each => each.heading == name) }
+}
+
+fn headings_with(word: Str, headings: [Text]) -> List<Text> {
+  headings.filter(heading => heading.lower_ascii().contains(word))
 }
 
 fn parse_row(row: Row) -> Event {

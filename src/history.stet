@@ -45,6 +45,11 @@ pub fn History.warnings(self) -> List<Text> {
       danger = "so payment pages may earn credit"
       warnings.push("{each.file} has no referrer column, and \"{heading}\" is ignored, {danger}")
     }
+
+    for heading in each.possible_currencies {
+      danger = "so different currencies may be added together"
+      warnings.push("{each.file} has no currency column, and \"{heading}\" is ignored, {danger}")
+    }
   }
 
   warnings
