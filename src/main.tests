@@ -388,6 +388,36 @@ test "a payment page earns nothing when its address is percent-encoded" with sce
   })
 }
 
+// A click on search, then these clicks an hour apart on the next day, and an order the day after.
+// Each is written as "channel,referrer".
+fn write_clicks_after_search(clicks: [Str]) {
+  var rows = "time,type,customer,channel,referrer,order,amount\n"
+  rows.add("2026-03-01T00:00:00Z,click,ann,search,,,\n")
+  for hour, click in clicks {
+    rows.add("2026-03-02T{hour.zero_pad(2)}:00:00Z,click,ann,{click},,\n")
+  }
+
+  write_file("e.csv", rows + "2026-03-03T00:00:00Z,order,ann,,,1,80.00\n")
+}
+
+test "a payment page earns nothing when its address is partly encoded" with scenarios {
+  with_example(() => {
+    write_clicks_after_search([
+      "referral,https:%2F%2Fwww.paypal.com%2F",
+      "referral,https%3A//www.paypal.com%2Fpay",
+      "referral,https://www.paypal.com%2Fpay",
+      "referral,https://www%2Epaypal%2Ecom/",
+      "referral,paypal.com%2Fpay",
+      "referral,https://a%2Fb@paypal.com/",
+      "referral,https:%2F%2Fcheckout.stripe.com%2",
+    ])
+
+    rows = earnings("e.csv")
+    expect rows[0] == "search 80.00 80.00 80.00"
+    expect rows[1..] == List.filled(7, Text("referral - - - from a payment page"))
+  })
+}
+
 test "a heading that only resembles referrer is ignored, with a warning" with scenarios {
   with_example(() => {
     rows = """
