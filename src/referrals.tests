@@ -68,11 +68,10 @@ test "any other site earns, whatever else its address names" (seed: u64) {
   }
 }
 
-// Encoders differ in the case of their escapes, and in how much else they escape.
+// Encoders differ in the case of their escapes, and in which characters they escape.
 fn encode(edit rng: random.Rng, address: Str) -> Text {
-  (scheme, some(rest)) = address.cut_text("://") else panic("it has a scheme")
-  var encoded = "{scheme}{pick(edit rng, ["%3A%2F%2F", "%3a%2f%2f", "%3a%2F%2f"])}"
-  for byte in rest.bytes {
+  var encoded = ""
+  for byte in address.bytes {
     is_kept = rng.below(if byte.is_letter() or byte == '.' { 8 } else { 2 }) > 0
     escape = "%{Int(byte).hex(2)}"
     encoded.add(
@@ -86,7 +85,7 @@ fn encode(edit rng: random.Rng, address: Str) -> Text {
 test "an encoded address earns just when its site does, even with a bad escape" (seed: u64) {
   var rng = random.new(seed)
   for site in payment_sites[..] + other_sites[..] {
-    start = pick(edit rng, ["https://", "HTTP://", "https://ann:secret@", "android-app://"])
+    start = if rng.below(8) == 0 { "android-app://" } else { pick(edit rng, starts) }
     address = encode(edit rng, make_address(edit rng, start, site))
     damage = pick(edit rng, ["", "", "%", "%2", "%zz", "%FF", "%E2%82"])
     should_earn = other_sites.has(site)
@@ -94,5 +93,13 @@ test "an encoded address earns just when its site does, even with a bad escape" 
       expect (written, earns(written, ""), earns("referral", written))
         == (written, should_earn, should_earn)
     }
+  }
+}
+
+test "an escape in a user's name or password doesn't end it" {
+  escape = "%{each(0..256).hex(2)}"
+  for user in ["a{escape}b", "ann:a{escape}b"] {
+    expect not earns("referral", "https://{user}@paypal.com/")
+    expect earns("referral", "https://{user}.paypal.com@blog.example/")
   }
 }
