@@ -38,9 +38,9 @@
   is a payment host or a subdomain of one. That covers a whole URL, `paypal.com / referral` and
   `Referral: paypal.com`, but not `blog.example/?from=paypal.com`, or a channel named just `paypal`.
 - So `display / klarna.com` earns nothing, unless that host is in `not_payment_hosts`.
-- An address whose own `://` is written `%3A%2F%2F`, in any case, is decoded once to find its host.
-  That holds for any scheme, and after a label. The host ends at a bad escape, if it hasn't already.
-  An address with no scheme, such as `paypal.com%2Fpay`, isn't decoded.
+- A referrer or a channel's name is decoded once to find its host, and a bad escape ends a host.
+- Between a plain `//` and a plain `@`, an escape is part of the user's name. But once a dot and then
+  `%3F` have come, the `@` is in a query, as in `https://paypal.com%2F%3Fto=ann@shop.example`.
 - Shares are rounded down for each contact. The cents left over go to the contacts that lost most by
   that, and to the earlier of two that lost the same.
 - Returns have no time limit. They're applied oldest first, or smallest first at the same instant,

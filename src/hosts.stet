@@ -3,23 +3,26 @@ import unicode
 
 // Returns the host in a web address, in lower case. The address may be a bare host, and may have a
 // label around it, as in "paypal.com / referral" or "Referral: paypal.com". It may also be
-// percent-encoded, as in "https%3A%2F%2Fpaypal.com".
+// percent-encoded, wholly or in part, as in "https:%2F%2Fpaypal.com".
 //
 // This doesn't use a strict URL parser, because exports are full of addresses that one would
 // refuse, and a stray space in the query mustn't hide a payment page.
 pub fn host_of(address: Str) -> Text {
-  if not is_encoded(address) { return plain_host_of(address) }
+  if not address.has('%') { return plain_host_of(address) }
 
-  // A bad escape may follow the host directly, as when an export cuts the address short.
-  plain_host_of(decode(address)).cut_text(bad_escape).0.trim_suffix(".")
+  // The user's name goes first, since an escape in it doesn't end it. A bad escape may follow the
+  // host directly, as when an export cuts the address short.
+  plain_host_of(decode(without_user(address))).cut_text(bad_escape).0.trim_suffix(".")
 }
 
-// An encoded address that comes after a plain one, as in its query, doesn't count.
-fn is_encoded(address: Str) -> Bool {
-  start = address.cut('.').0
-  start.has('%')
-    and start.lower_ascii().cut_text("%3a%2f%2f") is (scheme, some(_))
-    and not scheme.contains("://")
+// Turns "https://ann:secret@paypal.com" into "https://paypal.com".
+fn without_user(address: Str) -> Text {
+  (scheme, some(rest)) = address.cut_text("//") else return address
+  (user, some(_)) = up_to(word_ends, rest).cut_last('@') else return address
+
+  // In "https://paypal.com%2F%3Fto=ann@shop.example", the @ is in an encoded query.
+  if decode(user).cut('.') is (_, some(after_dot)) and after_dot.has('?') { return address }
+  "{scheme}//{rest[user.size + 1..]}"
 }
 
 const bad_escape = "\u{fffd}"  // As utf8_lossy writes the bytes that aren't UTF-8.

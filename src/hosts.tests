@@ -22,15 +22,18 @@ expect host_of("blog.example/?from=https://paypal.com") == "blog.example"
 
 test "any text has a host, which is part of it once it's decoded" (text: Text) {
   address = each("", "https%3A%2F%2F") + text
-  plain = if is_encoded(address) { decode(address) } else { address }
-  expect plain.lower_ascii().contains(host_of(address))
+  expect decode(address).lower_ascii().contains(host_of(address))
 }
 
 test "decoding undoes any encoding" (text: Text) { expect decode(text.percent_encode()) == text }
 
-// An address is decoded only once, and only if its own "://" is encoded.
+// An address is decoded only once.
+expect host_of("https%253A%252F%252Fwww.paypal.com%252F") == "https%3a%2f%2fwww.paypal.com%2f"
 expect host_of("https%3A%2F%2Fpaypal%252Ecom%2F") == "paypal%2ecom"
 expect host_of("https%3A%2F%2Fpaypal.com%252F.blog.example") == "paypal.com%2f.blog.example"
+
+// An escape in a user's name or in a query doesn't change the host.
+expect host_of("https://paypal.com%2F%3Fto=ann@shop.example") == "paypal.com"
 expect host_of("https://a%2Fb@paypal.com/?back=https%3A%2F%2Fshop.example") == "paypal.com"
 expect host_of("https://a%3A%2F%2Fb@paypal.com/") == "paypal.com"
 expect host_of("blog.example/?from=https%3A%2F%2Fpaypal.com") == "blog.example"
