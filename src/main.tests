@@ -418,6 +418,48 @@ test "a payment page earns nothing when its address is partly encoded" with scen
   })
 }
 
+test "a payment page earns nothing, whatever punctuation its label has" with scenarios {
+  with_example(() => {
+    write_clicks_after_search([
+      "1. Referral: paypal.com,",
+      "Ref. https://www.paypal.com/,",
+      "paypal.com;referral,",
+      "source=paypal.com,",
+      "Referral #2 paypal.com,",
+      "paypal.com（参照）,",
+      "referral,paypal.com（参照）",
+      "referral,'https://www.paypal.com'",
+    ])
+
+    rows = earnings("e.csv")
+    expect rows[0] == "search 80.00 80.00 80.00"
+    expect rows.count(row => row.ends_with(" - - - from a payment page")) == 8
+  })
+}
+
+test "a payment host doesn't count in a path or a query, or after another host" with scenarios {
+  with_example(() => {
+    write_clicks_after_search([
+      "referral,http://localhost/paypal.com",
+      "referral,/cart?back=paypal.com",
+      "referral,https:%2F%2Fblog.example%2F%3Ffrom=paypal.com",
+      "v1.2 paypal.com,",
+      "source=notpaypal.com,",
+      "blog.example;https://paypal.com,",
+    ])
+
+    expect earnings("e.csv") == [
+      "search 80.00 0.00 10.40",
+      "referral 0.00 0.00 11.48",
+      "referral 0.00 0.00 11.53",
+      "referral 0.00 0.00 11.58",
+      "v1.2 paypal.com 0.00 0.00 11.62",
+      "source=notpaypal.com 0.00 0.00 11.67",
+      "blog.example;https://paypal.com 0.00 80.00 11.72",
+    ]
+  })
+}
+
 test "a heading that only resembles referrer is ignored, with a warning" with scenarios {
   with_example(() => {
     rows = """
