@@ -40,10 +40,12 @@ fn add_label(edit rng: random.Rng, address: Str) -> Text {
   "{before}{address}{after}"
 }
 
+fn quoted(cell: Str) -> Text { `"` + cell.replace(`"`, `""`) + `"` }
+
 fn earns(channel: Str, referrer: Str) -> Bool {
   rows = """
     time,type,customer,channel,referrer,order,amount
-    2026-03-02T00:00:00Z,click,ann,"{channel}","{referrer}",,
+    2026-03-02T00:00:00Z,click,ann,{quoted(channel)},{quoted(referrer)},,
     2026-03-03T00:00:00Z,order,ann,,,A,9.00
     """
 
@@ -102,4 +104,54 @@ test "an escape in a user's name or password doesn't end it" {
     expect not earns("referral", "https://{user}@paypal.com/")
     expect earns("referral", "https://{user}.paypal.com@blog.example/")
   }
+}
+
+// Everything in ASCII that can be printed and can't be in a host, and a few marks from elsewhere.
+const punctuation = " !\"#$%&'()*+,/:;<=>?@[\\]^`\{|}~\t\u{a0}\u{3000}（）：、«»“”—→"
+
+// Words, none of which is a host or an address, and then the mark that comes before the address.
+fn make_label(edit rng: random.Rng) -> Text {
+  words = ["1.", "Ref.", ".NET", "Wait...", "#2", "#sale", "Ad#2", "Paid?", "50%", "/", "@", "参照"]
+  start = List.filled_by(rng.below(4), _ => "{pick(edit rng, words)} ").join("")
+
+  // Directly before a host, these three would start a query, a fragment and an escape.
+  mark = pick(edit rng, punctuation.char_list().filter(c => c is not '?' | '#' | '%'))
+  "{start}Source{mark}"
+}
+
+fn expect_plain_and_encoded(edit rng: random.Rng, plain: Str, should_earn: Bool) {
+  for written in [Text(plain), plain.percent_encode(), encode(edit rng, plain)] {
+    expect (written, earns(written, ""), earns("referral", written))
+      == (written, should_earn, should_earn)
+  }
+}
+
+test "the first host decides, whatever is written around it" (seed: u64) {
+  var rng = random.new(seed)
+  sites = payment_sites[..] + other_sites[..]
+  for site in sites {
+    label = make_label(edit rng)
+    start = pick(edit rng, starts)
+
+    // After "//", an @ would make the site a user's name.
+    mark = pick(edit rng, punctuation.char_list().filter(c => c != '@' or start.is_empty()))
+    later = pick(edit rng, ["", "referral", "www.paypal.com", "https://blog.example/"])
+    expect_plain_and_encoded(edit rng, "{label}{start}{site}{mark}{later}", other_sites.has(site))
+  }
+}
+
+test "a path, a query or a fragment has no host, even after a label" (seed: u64) {
+  var rng = random.new(seed)
+  for page in ["http://localhost", "http://localhost:80", "http://[::1]", "//intranet", "/cart"] {
+    label = pick(edit rng, ["", "Referral: ", "1. Ref #2 (", "web|"])
+    rest = pick(edit rng, ["/", "/of/", "//", "?", "?back=https://", "?q=pay by ", "#", "#/pay/"])
+    site = pick(edit rng, payment_sites)
+    expect_plain_and_encoded(edit rng, "{label}{page}{rest}{site}", true)
+  }
+}
+
+test "a letter of any alphabet, a digit, a hyphen or an underscore makes it another host" {
+  more = each("x", "é", "e\u{301}", "я", "参", "कि", "2", "٢", "-", "_")
+  written = each("source={more}paypal.com", "source=paypal.com{more}")
+  expect earns(written, "") and earns("referral", written)
 }
