@@ -9,8 +9,9 @@
 ## Rules that must always hold
 1. Under every method, an order's shares add up to its value, to the cent.
 2. A contact after the purchase, or beyond its channel's time limit, earns nothing.
-3. A payment page never earns credit for sending the buyer back to the shop, whether its address is
-   plain or encoded.
+3. A payment page never earns credit for sending the buyer back to the shop. A contact is dropped as
+   one just when the first host in its referrer or its channel is a payment site or app, whether it's
+   plain, labeled or encoded once.
 4. A return takes back exactly its amount, only from the channels that received the order's credit,
    and never more from one than it received.
 5. A contact that came before one purchase earns nothing from the buyer's later ones.
@@ -34,11 +35,17 @@
 - The time limit is 30 days and the half-life is 7 days, unless the rules say otherwise.
 - A contact at the very instant of the order counts, and so does one exactly at its time limit.
 - Times are read to the microsecond, and any further digits are dropped.
-- A contact comes from a payment page if the first host in its referrer, or in its channel's name,
-  is a payment host or a subdomain of one. That covers a whole URL, `paypal.com / referral` and
-  `Referral: paypal.com`, but not `blog.example/?from=paypal.com`, or a channel named just `paypal`.
-- So `display / klarna.com` earns nothing, unless that host is in `not_payment_hosts`.
-- A referrer or a channel's name is decoded once to find its host, and a bad escape ends a host.
+- A channel named just `paypal` earns, but `display / klarna.com` doesn't, unless that host is in
+  `not_payment_hosts`.
+- Dots at the ends of a run aren't part of a host, however many there are, so `Wait...` isn't one.
+- A word that starts with `/` is a path, but `//paypal.com` and `referral /paypal.com` are PayPal's.
+- A `?` or a `#` hides the rest of its word, which ends at a space or a `|`. But outside a path, a `#`
+  is part of the label if it comes before a digit, or starts any word but the first.
+- Nothing counts after the path of an address with a scheme, even past a space. Nor does anything after
+  a path's query or fragment, or after any query with a `=`.
+- A name before `@` is a user's after `//`, and in a bare `ann.lee@paypal.com`. With a label and no
+  `//`, as in `Email: ann.lee@paypal.com`, the first host is `ann.lee`.
+- A bad escape ends a host. An escape that's left after decoding once is part of the host.
 - Between a plain `//` and a plain `@`, an escape is part of the user's name. But once a dot and then
   `%3F` have come, the `@` is in a query, as in `https://paypal.com%2F%3Fto=ann@shop.example`.
 - Shares are rounded down for each contact. The cents left over go to the contacts that lost most by

@@ -142,6 +142,20 @@ optional, and lengths of time are written as `"30d"`, `"12h"` or `"1d12h"`.
 Channels' names ignore case and surrounding spaces. One that's in `channels` or `pass_on`, but that no
 contact in the input has, gets a warning, since it may be misspelled.
 
+### Payment pages
+
+A contact is dropped if the first host in its referrer, or the first in its channel's name, is on the
+list of payment hosts or is a subdomain of one.
+
+- **An address may be encoded,** wholly or in part, and with or without a scheme, as in
+  `https:%2F%2Fwww.paypal.com%2F` or `paypal.com%2Fpay`. A bad escape before or after the host doesn't
+  hide it. It's decoded only once, so `https%253A%252F%252Fwww.paypal.com%252F` earns.
+- **It may have a label,** as in `1. Referral: paypal.com` or `source=paypal.com`. A host is a run of
+  letters of any alphabet, digits, hyphens, underscores and dots, with a dot that isn't at either end.
+  So `paypal.com-referral` earns, and so does `v1.2 paypal.com`, whose first host is `v1.2`.
+- **Its path, query and fragment don't count,** so `http://localhost/paypal.com` and
+  `/cart?back=paypal.com` earn. But `cart/paypal.com` can't be told from a label, and is dropped.
+
 No list of payment pages is complete, so a shop must add its own to `payment_hosts`, such as its
 buyers' banks. Until then, they earn credit like any other referral.
 
@@ -186,8 +200,8 @@ that every run does.
 - A contact earns nothing from it if it came after it, is beyond its time limit, or came at or
   before the time of an earlier order by that customer.
 - A contact earns nothing if the host in its referrer or in its channel's name is a listed payment
-  host, or a subdomain of one. What's on the list is only tested. So is finding the host, which
-  [misses some labeled and partly encoded addresses](REVIEWS.md#bugs).
+  host, or a subdomain of one. What's on the list is only tested. So is finding the host in a plain,
+  labeled or encoded address.
 - Every other contact of that customer is on its path, oldest first. First contact gives everything
   to the earliest of them, and last contact to the latest, or to the one that it passes on to. The
   order of contacts at the same instant is only tested.

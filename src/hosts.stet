@@ -8,12 +8,16 @@ import unicode
 // This doesn't use a strict URL parser, because exports are full of addresses that one would
 // refuse, and a stray space in the query mustn't hide a payment page.
 pub fn host_of(address: Str) -> Text {
-  if not address.has('%') { return plain_host_of(address) }
+  (plain, some(_)) = address.cut('%') else return plain_host_of(address)
 
-  // The user's name goes first, since an escape in it doesn't end it. A bad escape may follow the
-  // host directly, as when an export cuts the address short.
-  plain_host_of(decode(without_user(address))).cut_text(bad_escape).0.trim_suffix(".")
+  // Most escapes come after the host, in a long query that would be slow to decode.
+  if first_host(plain[..plain.find_last('/') else 0]) is some(host) { return host }
+
+  // The user's name is taken out first, since an escape in it doesn't end it.
+  plain_host_of(decode(without_user(address)))
 }
+
+const word_ends = ascii_set("?#/\\ \t,|>()[]")
 
 // Turns "https://ann:secret@paypal.com" into "https://paypal.com".
 fn without_user(address: Str) -> Text {
@@ -32,8 +36,8 @@ fn decode(address: Str) -> Text {
   pieces = address.bytes.split('%').list()
   var decoded = copy pieces[0]
   for piece in pieces[1..] {
-    if piece.size >= 2 and piece[..2].parse_digits(16) is some(byte) {
-      decoded.push(u8(byte))
+    if escaped_byte(piece) is some(byte) {
+      decoded.push(byte)
       decoded.extend(piece[2..])
     } else {
       decoded.extend(bad_escape)
@@ -44,24 +48,105 @@ fn decode(address: Str) -> Text {
   decoded.utf8_lossy()
 }
 
-fn plain_host_of(address: Str) -> Text {
-  (before_at, after_at) = authority_in(address).cut_last('@')
-  with_port = after_at else before_at
-  host = with_port.split(':').first_where(part => part.has('.')) else with_port.cut(':').0
-  unicode.trim(host).trim_suffix(".").lower_ascii()
+fn escaped_byte(after_percent: [u8]) -> u8? {
+  digits = try after_percent.slice(0, 2)
+  u8(try digits.parse_digits(16))
 }
 
-const query_starts = ascii_set("?#")
-const word_ends = ascii_set("?#/\\ \t,|>()[]")
+fn plain_host_of(address: Str) -> Text { first_host(address) else normalized(first_name(address)) }
 
-// With no scheme to mark where the address starts, it's taken to be the first word with a dot.
-fn authority_in(address: Str) -> Str {
-  if address.cut_text("://") is (scheme, some(after)) and up_to(word_ends, scheme) == scheme {
-    return up_to(word_ends, after)
+fn first_host(address: Str) -> Text? {
+  if not address.has('.') { return none }
+  text = without_user(address)
+  (before, host, after) = try split_at_host(text)
+  if before.is_empty() { return normalized(host_after_user(after) else host) }
+  if is_label(before) { normalized(host) } else { none }
+}
+
+fn normalized(host: Str) -> Text { host.trim_chars(".").lower_ascii() }
+
+// Finds the first run of a name's characters that has a dot inside it. Returns what comes before
+// it, the run, and what comes after.
+fn split_at_host(text: Str) -> (Str, Str, Str)? {
+  var start = 0
+  for (at, char) in unicode.char_indices(text) {
+    if is_name_char(char) or (at > start and is_accent(char)) { continue }
+
+    // An escape that's still here was encoded twice, and doesn't stand for its character.
+    if char == '%' and escaped_byte(text[at + 1..]) is not none { continue }
+
+    if has_inner_dot(text[start..at]) { return (text[..start], text[start..at], text[at..]) }
+    start = at + char.utf8_size()
   }
 
-  words = up_to(query_starts, address).split_in(word_ends)
-  words.first_where(word => word.has('.')) else words[0]
+  if has_inner_dot(text[start..]) { (text[..start], text[start..], "") } else { none }
+}
+
+fn is_name_char(char: Char) -> Bool {
+  if Int(char) < 128 {
+    return char is 'a'..='z' | 'A'..='Z' | '0'..='9' | '-' | '_' | '.'
+  }
+
+  unicode.is_letter(char) or unicode.is_digit(char)
+}
+
+// Some alphabets write part of a letter as a separate character.
+fn is_accent(char: Char) -> Bool { unicode.category(char) is :nonspacing_mark | :spacing_mark }
+
+fn has_inner_dot(run: Str) -> Bool { run.trim_chars(".").has('.') }
+
+// In "ann.lee@paypal.com", what looks like the first host is the start of a user's name.
+fn host_after_user(rest: Str) -> Str? {
+  (between, host, _) = try split_at_host(rest)
+  user = try between.strip_suffix("@")
+  if user.chars.all(char => is_name_char(char) or char is ':' | '+') { host } else { none }
+}
+
+// Whether what comes before a host is only a label, or a scheme. If not, the host is in the path,
+// query or fragment of some other address.
+fn is_label(before: Str) -> Bool {
+  words = unicode.split_where(before, char => char.is_space() or char == '|')
+  for index, written in words {
+    word = unicode.split_prefix_where(written, char => char is '(' | '[' | '"' | '\'' | '.').1
+    if hides_later_words(word) { return false }
+    if index < words.size - 1 { continue }
+
+    // The host is in this word.
+    is_first = index == 0
+    if is_path(word, is_first) or word.has('?') or has_fragment(word, is_first) { return false }
+  }
+
+  true
+}
+
+const host_ends = ascii_set("/\\?#")
+const query_starts = ascii_set("?#")
+
+// A query may have spaces in it, and so may the path of an address with a scheme.
+fn hides_later_words(word: Str) -> Bool {
+  (word.cut_text("://") is (_, some(address)) and address.find_in(host_ends) is not none)
+    or (word.starts_with("/") and word.find_in(query_starts) is not none)
+    or (word.cut('?') is (_, some(query)) and query.has('='))
+}
+
+// It takes a further slash to make a path of "//paypal.com", or of "referral /paypal.com".
+fn is_path(word: Str, is_first: Bool) -> Bool {
+  (slashes, rest) = unicode.split_prefix_where(word, char => char == '/')
+  (is_first and slashes == "/") or (slashes != "" and rest.cut_text("://").0.has('/'))
+}
+
+// There's none in "referral#2", or in "referral #paypal.com".
+fn has_fragment(word: Str, is_first: Bool) -> Bool {
+  (page, some(rest)) = word.cut('#') else return false
+  (is_first or page != "") and rest.get(0) is not some('0'..='9')
+}
+
+// Stands in for the host where none has a dot, as in "http://localhost/" or "google / cpc".
+fn first_name(address: Str) -> Str {
+  (scheme, after_scheme) = address.cut_text("://")
+  rest = if up_to(word_ends, scheme) == scheme { after_scheme else address } else { address }
+  (before_at, after_at) = up_to(word_ends, rest).cut_last('@')
+  unicode.trim((after_at else before_at).cut(':').0)
 }
 
 fn up_to(ends: AsciiSet, text: Str) -> Str { text[..text.find_in(ends) else text.size] }

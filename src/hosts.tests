@@ -55,3 +55,30 @@ test "a domain covers its subdomains, and not names that only look like it" {
 // With no dot in the host, neither the path nor the query is mistaken for it.
 expect host_of("http://localhost/paypal.com") == "localhost"
 expect host_of("/cart?back=www.paypal.com") == ""
+expect host_of("/paypal.com") == ""
+expect host_of("#paypal.com") == ""
+expect host_of("cart#paypal.com") == "cart"
+expect host_of("search?q=pay by paypal.com") == "search"
+expect host_of("http://localhost/my%20paypal.com") == "localhost"
+
+test "a label may resemble the start of an address" {
+  label = each("referral /", "referral #", "#2:", "(direct)/", "http://localhost ", "➡\u{fe0f}")
+  expect host_of(label + each("paypal.com", "https://paypal.com")) == "paypal.com"
+}
+
+test "a user's name may have a dot, after a scheme or with no label" {
+  user = each("Ref: https://ann.lee", "https%3A%2F%2Fann.lee", "ann.lee", "ann.lee:secret")
+  expect host_of("{user}@paypal.com") == "paypal.com"
+}
+
+expect host_of("Email: ann.lee@paypal.com") == "ann.lee"
+expect host_of("paypal.com@referral") == "paypal.com"
+expect host_of("paypal.com;ann@blog.example") == "paypal.com"
+
+test "decoding all of an address would give the same host" (picks: List<u8>) {
+  pieces = ["a.b", "c", ".", "/", "//", "http://", "@", ":", "?", "#", "=", " ", "%2F", "%40", "%"]
+  address = picks.map(pick => pieces[Int(pick) % pieces.size]).join("")
+  expect host_of(address) == plain_host_of(decode(without_user(address)))
+}
+
+expect host_of("=.http://%2F") == ""

@@ -73,12 +73,11 @@ test "any other site earns, whatever else its address names" (seed: u64) {
 // Encoders differ in the case of their escapes, and in which characters they escape.
 fn encode(edit rng: random.Rng, address: Str) -> Text {
   var encoded = ""
-  for byte in address.bytes {
-    is_kept = rng.below(if byte.is_letter() or byte == '.' { 8 } else { 2 }) > 0
-    escape = "%{Int(byte).hex(2)}"
-    encoded.add(
-      if is_kept { "{Char(byte)}" } else { pick(edit rng, [escape, escape.upper_ascii()]) }
-    )
+  for char in address.chars {
+    plain = "{char}"
+    is_kept = rng.below(if char is 'a'..='z' | 'A'..='Z' | '.' { 8 } else { 2 }) > 0
+    escape = plain.bytes.map(byte => "%{Int(byte).hex(2)}").join("")
+    encoded.add(if is_kept { plain } else { pick(edit rng, [escape, escape.upper_ascii()]) })
   }
 
   encoded
@@ -120,10 +119,9 @@ fn make_label(edit rng: random.Rng) -> Text {
 }
 
 fn expect_plain_and_encoded(edit rng: random.Rng, plain: Str, should_earn: Bool) {
-  for written in [Text(plain), plain.percent_encode(), encode(edit rng, plain)] {
-    expect (written, earns(written, ""), earns("referral", written))
-      == (written, should_earn, should_earn)
-  }
+  forms = [Text(plain), plain.percent_encode(), encode(edit rng, plain)]
+  expect forms.filter(written => earns(written, "") != should_earn) == []
+  expect forms.filter(written => earns("referral", written) != should_earn) == []
 }
 
 test "the first host decides, whatever is written around it" (seed: u64) {
