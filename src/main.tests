@@ -460,6 +460,39 @@ test "a payment host doesn't count in a path or a query, or after another host" 
   })
 }
 
+test "an app isn't a subdomain of the payment site that its name ends with" with scenarios {
+  with_example(() => {
+    write_clicks_after_search([
+      "referral,android-app://com.acme.shop.app/",
+      "referral,https://pay.shop.app/",
+      "referral,android-app://com.paypal.android.p2pmobile/",
+    ])
+
+    expect earnings("e.csv") == [
+      "search 80.00 0.00 38.02",
+      "referral 0.00 80.00 41.98",
+      "referral - - - from a payment page",
+      "referral - - - from a payment page",
+    ]
+  })
+}
+
+test "an app is known under a label or encoded, and the rules can list one" with scenarios {
+  with_example(() => {
+    write_clicks_after_search([
+      "App: Android-App:%2F%2Fcom.acme.shop.app,",
+      "referral,android-app://com.bank.mobile/",
+    ])
+
+    write_file("own.json", `{"payment_hosts": ["com.bank.mobile"]}`)
+    expect earnings("--rules own.json e.csv") == [
+      "search 80.00 0.00 38.02",
+      "app: android-app:%2f%2fcom.acme.shop.app 0.00 80.00 41.98",
+      "referral - - - from a payment page",
+    ]
+  })
+}
+
 test "a heading that only resembles referrer is ignored, with a warning" with scenarios {
   with_example(() => {
     rows = """
