@@ -153,3 +153,25 @@ test "a letter of any alphabet, a digit, a hyphen or an underscore makes it anot
   written = each("source={more}paypal.com", "source=paypal.com{more}")
   expect earns(written, "") and earns("referral", written)
 }
+
+test "an app is a payment page just when its whole name is on the list" (seed: u64) {
+  var rng = random.new(seed)
+  listed = pick(edit rng, policy.known_payment_hosts)
+  for name in [listed, "com.acme.{listed}", "{listed}.acme"] {
+    address = make_address(edit rng, pick(edit rng, ["android-app://", "Android-APP://"]), name)
+    for written in [add_label(edit rng, address), make_label(edit rng) + address] {
+      expect_plain_and_encoded(edit rng, written, name != listed)
+    }
+  }
+}
+
+test "a name is a site's unless it comes directly after the scheme of an app" {
+  written = each(
+    "com.acme.shop.app",
+    "android-app: com.acme.shop.app",
+    "android-app https://com.acme.shop.app",
+    "https://com.acme.shop.app/?back=android-app://com.acme.shop.app",
+  )
+
+  expect not earns(written, "") and not earns("referral", written)
+}
