@@ -57,7 +57,8 @@
 - Contacts at the same instant go view, email, click, and then by channel name and referrer.
 - One customer's orders at the same instant are one purchase, and share a path.
 - A contact or an order that's repeated exactly counts once, and only a referrer's host is compared.
-  One order id with two different times, customers or amounts is refused.
+  An app and a site of the same name are two hosts, and the site goes first.
+- One order id with two different times, customers or amounts is refused.
 - A return is refused if it's earlier than its order, or more than is left of it. Its customer
   column is ignored, since gifts are returned too.
 - Two returns with the same order, time and amount are refused, even if that order isn't in the input.

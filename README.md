@@ -155,6 +155,9 @@ list of payment hosts or is a subdomain of one.
   So `paypal.com-referral` earns, and so does `v1.2 paypal.com`, whose first host is `v1.2`.
 - **Its path, query and fragment don't count,** so `http://localhost/paypal.com` and
   `/cart?back=paypal.com` earn. But `cart/paypal.com` can't be told from a label, and is dropped.
+- **An app has no subdomains.** A name after `android-app://` is a payment page only if that whole
+  name is on the list, as PayPal's app is, so `android-app://com.acme.shop.app/` earns. Without that
+  scheme it can't be told from a site, so `com.acme.shop.app` is dropped as a subdomain of `shop.app`.
 
 No list of payment pages is complete, so a shop must add its own to `payment_hosts`, such as its
 buyers' banks. Until then, they earn credit like any other referral.
@@ -200,8 +203,8 @@ that every run does.
 - A contact earns nothing from it if it came after it, is beyond its time limit, or came at or
   before the time of an earlier order by that customer.
 - A contact earns nothing if the host in its referrer or in its channel's name is a listed payment
-  host, or a subdomain of one. What's on the list is only tested. So is finding the host in a plain,
-  labeled or encoded address.
+  host, or is a subdomain of one and isn't an app. What's on the list is only tested. So are finding
+  the host in a plain, labeled or encoded address, and telling whether it's an app.
 - Every other contact of that customer is on its path, oldest first. First contact gives everything
   to the earliest of them, and last contact to the latest, or to the one that it passes on to. The
   order of contacts at the same instant is only tested.

@@ -1,5 +1,6 @@
 // A contact is one time that advertising reached a customer.
 import unicode
+import ./hosts { Host }
 
 // At the same instant, contacts are taken in this order, since an ad is seen before it's clicked.
 pub type Kind = view | email | click
@@ -8,7 +9,7 @@ pub data Contact {
   at: Moment,
   kind: Kind,
   channel: Text,
-  referrer: Text = "",  // The host that the customer came from, or empty if it isn't known.
+  referrer: Host = Host {},  // Where the customer came from. Its name is empty if that isn't known.
 }
 
 // Stands in for the channel of an order that no contact led to.

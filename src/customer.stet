@@ -25,7 +25,15 @@ pub fn Customer.new(take contacts: List<Contact>, take orders: List<Order>) -> C
   claim is_permutation(result.orders, old orders)
 
   // The keys settle every tie, so that the order of the input's rows can't change who was last.
-  contacts.sort_by(each => (each.at, Int(each.kind), each.channel[..], each.referrer[..]))
+  contacts.sort_by(
+    each => (
+      each.at,
+      Int(each.kind),
+      each.channel[..],
+      each.referrer.name[..],
+      each.referrer.is_app,
+    )
+  )
   contacts.dedup()
   orders.sort_by(order => (order.at, order.id[..]))
   Customer { contacts, orders }

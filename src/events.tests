@@ -23,7 +23,10 @@ test "contacts, orders and returns are read" {
     """
 
   expect read_all(text) == [
-    :contacted("Ann", Contact { ..click("paid search", day(1)), referrer: "google.com" }),
+    :contacted("Ann", Contact {
+      ..click("paid search", day(1)),
+      referrer: hosts.Host { name: "google.com" },
+    }),
     :ordered("Ann", Order { id: "A-1", at: day(2), amount: 19.90 }, ""),
     :returned("A-1", Return { at: day(3), amount: 5 }, ""),
   ]
@@ -32,7 +35,8 @@ test "contacts, orders and returns are read" {
 test "columns are found by name, in a file as a spreadsheet saves it" {
   text =
     "\u{feff}Channel,Note,Type,Referer,Customer,Time\r\na,hi,click,b,Ann,1970-01-02T00:00:00Z\r\n"
-  expect read_all(text) == [:contacted("Ann", Contact { ..click("a", day(1)), referrer: "b" })]
+  expect read_all(text)
+    == [:contacted("Ann", Contact { ..click("a", day(1)), referrer: hosts.Host { name: "b" } })]
 }
 
 test "an empty row is skipped, even if it has its commas" {
@@ -136,8 +140,12 @@ test "a column that's read can't be there twice" {
 
 test "a heading ignores the same spaces as a cell does" {
   text = "time,type,customer,channel,Referrer\u{a0}\n1970-01-02T00:00:00Z,click,Ann,a,paypal.com"
-  expect read_all(text)
-    == [:contacted("Ann", Contact { ..click("a", day(1)), referrer: "paypal.com" })]
+  expect read_all(text) == [
+    :contacted("Ann", Contact {
+      ..click("a", day(1)),
+      referrer: hosts.Host { name: "paypal.com" },
+    }),
+  ]
 }
 
 test "unknown columns are ignored, even if they have the same name" {

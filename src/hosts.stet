@@ -1,13 +1,18 @@
 // Host names, for recognizing a referral from a payment page.
 import unicode
 
+pub data Host {
+  name: Text = "",
+  is_app: Bool = false,  // Whether the name came after "android-app://".
+}
+
 // Returns the host in a web address, in lower case. The address may be a bare host, and may have a
 // label around it, as in "paypal.com / referral" or "Referral: paypal.com". It may also be
 // percent-encoded, wholly or in part, as in "https:%2F%2Fpaypal.com".
 //
 // This doesn't use a strict URL parser, because exports are full of addresses that one would
 // refuse, and a stray space in the query mustn't hide a payment page.
-pub fn host_of(address: Str) -> Text {
+pub fn host_of(address: Str) -> Host {
   (plain, some(_)) = address.cut('%') else return plain_host_of(address)
 
   // Most escapes come after the host, in a long query that would be slow to decode.
@@ -53,14 +58,20 @@ fn escaped_byte(after_percent: [u8]) -> u8? {
   u8(try digits.parse_digits(16))
 }
 
-fn plain_host_of(address: Str) -> Text { first_host(address) else normalized(first_name(address)) }
+fn plain_host_of(address: Str) -> Host {
+  first_host(address) else Host { name: normalized(first_name(address)) }
+}
 
-fn first_host(address: Str) -> Text? {
+fn first_host(address: Str) -> Host? {
   if not address.has('.') { return none }
   text = without_user(address)
-  (before, host, after) = try split_at_host(text)
-  if before.is_empty() { return normalized(host_after_user(after) else host) }
-  if is_label(before) { normalized(host) } else { none }
+  (before, name, after) = try split_at_host(text)
+  if before.is_empty() {
+    return Host { name: normalized(host_after_user(after) else name) }
+  }
+
+  if not is_label(before) { return none }
+  Host { name: normalized(name), is_app: before.lower_ascii().ends_with("android-app://") }
 }
 
 fn normalized(host: Str) -> Text { host.trim_chars(".").lower_ascii() }
@@ -151,13 +162,24 @@ fn first_name(address: Str) -> Str {
 
 fn up_to(ends: AsciiSet, text: Str) -> Str { text[..text.find_in(ends) else text.size] }
 
+// An app's name runs backwards, so com.acme.shop.app has nothing to do with shop.app.
+pub spec fn Host.matches(self, entry: Text) -> Bool {
+  if @is_app { @name == entry } else { belongs_to(@name, entry) }
+}
+
+pub fn Host.is_listed(self, list: Set<Text>) -> Bool {
+  claim result == any entry in list { @matches(entry) }
+
+  if @is_app { list.has(@name) } else { is_under(@name, list) }
+}
+
 // Whether the host is the domain itself, or ends with a dot and then the domain.
 pub spec fn belongs_to(host: [u8], domain: [u8]) -> Bool {
   start = host.size - domain.size
   start >= 0 and host[start..] == domain and (start == 0 or host[start - 1] == '.')
 }
 
-pub fn is_under(host: Str, domains: Set<Text>) -> Bool {
+fn is_under(host: Str, domains: Set<Text>) -> Bool {
   claim result == any domain in domains { belongs_to(host, domain) }
 
   var rest = host

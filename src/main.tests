@@ -493,6 +493,16 @@ test "an app is known under a label or encoded, and the rules can list one" with
   })
 }
 
+test "an app and a site of one name are two contacts, in whichever order they come" with scenarios {
+  with_example(() => {
+    site = "2026-03-02T00:00:00Z,click,ann,referral,com.acme.shop.app,,"
+    app = "2026-03-02T00:00:00Z,click,ann,referral,android-app://com.acme.shop.app,,"
+    clicks = each([site, app, site], [app, site, app]).join("\n")
+    write_file("e.csv", "{worlds.header}\n{clicks}\n2026-03-03T00:00:00Z,order,ann,,,1,80.00")
+    expect earnings("e.csv") == ["referral - - - from a payment page", "referral 80.00 80.00 80.00"]
+  })
+}
+
 test "a heading that only resembles referrer is ignored, with a warning" with scenarios {
   with_example(() => {
     rows = """

@@ -73,11 +73,10 @@ pub fn Policy.limit_for(self, contact: Contact) -> Duration {
 
 // Analytics tools often name a referral's channel after its address, so the channel is tried too.
 pub fn Policy.is_payment_referral(self, contact: Contact) -> Bool {
-  claim result == any domain in @payment_hosts {
-    hosts.belongs_to(contact.referrer, domain)
-      or hosts.belongs_to(hosts.host_of(contact.channel), domain)
+  claim result == any entry in @payment_hosts {
+    contact.referrer.matches(entry) or hosts.host_of(contact.channel).matches(entry)
   }
 
-  hosts.is_under(contact.referrer, @payment_hosts)
-    or hosts.is_under(hosts.host_of(contact.channel), @payment_hosts)
+  contact.referrer.is_listed(@payment_hosts)
+    or hosts.host_of(contact.channel).is_listed(@payment_hosts)
 }

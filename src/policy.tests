@@ -43,7 +43,7 @@ test "each known payment provider's page is recognized" {
 
 test "each host on the list has a page in these tests" {
   for domain in known_payment_hosts {
-    expect payment_pages.any(page => hosts.is_under(hosts.host_of(page), Set.of([domain])))
+    expect payment_pages.any(page => hosts.host_of(page).is_listed(Set.of([domain])))
   }
 }
 

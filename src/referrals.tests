@@ -89,7 +89,8 @@ test "an encoded address earns just when its site does, even with a bad escape" 
     start = if rng.below(8) == 0 { "android-app://" } else { pick(edit rng, starts) }
     address = encode(edit rng, make_address(edit rng, start, site))
     damage = pick(edit rng, ["", "", "%", "%2", "%zz", "%FF", "%E2%82"])
-    should_earn = other_sites.has(site)
+    is_unlisted_app = start == "android-app://" and not policy.known_payment_hosts.has(site)
+    should_earn = other_sites.has(site) or is_unlisted_app
     for written in [address + damage, add_label(edit rng, address + damage)] {
       expect (written, earns(written, ""), earns("referral", written))
         == (written, should_earn, should_earn)

@@ -1,3 +1,4 @@
+import ./hosts { Host }
 import ./policy { Limits }
 import ./samples { click, day, view }
 
@@ -30,9 +31,9 @@ test "a repeat buyer's path starts just after their previous order" {
 }
 
 test "coming back from a payment page isn't a contact" {
-  from_search = Contact { ..click("search", day(1)), referrer: "www.google.com" }
+  from_search = Contact { ..click("search", day(1)), referrer: Host { name: "www.google.com" } }
   from_payment = each(
-    Contact { ..click("referral", day(2)), referrer: "www.paypal.com" },
+    Contact { ..click("referral", day(2)), referrer: Host { name: "www.paypal.com" } },
     click("checkout.stripe.com", day(2)),
   )
 

@@ -87,7 +87,7 @@ fn payment_hosts(rules: Rules) -> Set<Text> {
 
 // An address with a path is refused, since dropping the path would shut out the whole site.
 fn parse_host(written: Str) -> Text {
-  host = hosts.host_of(written)
+  host = hosts.host_of(written).name
   is_plain = host.split('.').all(label => not label.is_empty() and label.bytes.all(is_host_byte))
   if not is_plain or host != written.lower_ascii() {
     fail BadRules { problem: "\"{written}\" isn't a host name, such as pay.example.com" }
