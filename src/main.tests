@@ -535,6 +535,42 @@ test "a heading that only resembles currency is ignored, with a warning" with sc
   })
 }
 
+test "a channel with a capital İ has its time limit, and passes on" with scenarios {
+  with_example(() => {
+    write_clicks_after_search(["İndirim,", "DİREKT,"])
+    write_file("own.json", `{"channels": {"indirim": {"limit": "12h"}}, "pass_on": ["direkt"]}`)
+    expect earnings("--rules own.json e.csv") == [
+      "search 80.00 80.00 80.00",
+      "indirim - - - beyond its limit of 12h",
+      "direkt 0.00 0.00 0.00 passed to search",
+    ]
+  })
+}
+
+test "a channel with a capital İ has its spend beside its credit" with scenarios {
+  with_example(() => {
+    rows = """
+      time,type,channel,amount
+      2026-03-01,spend,indirim,10.00
+      2026-03-02,spend,İNDİRİM,6.00
+      2026-03-03,spend,INDIRIM,4.00
+      """
+
+    write_file("spend.csv", rows)
+    write_clicks_after_search(["İndirim,"])
+    expected = """
+      2026-03: 80.00 ordered, 0.00 returned
+      Channel  Spend  First contact  ROAS  Last contact  ROAS  Fading weight  ROAS
+      indirim  20.00           0.00  0.00         80.00  4.00          41.98  2.10
+      search    0.00          80.00     -          0.00     -          38.02     -
+      Total    20.00          80.00  4.00         80.00  4.00          80.00  4.00
+
+      """
+
+    expect run_command("statement e.csv spend.csv") == CommandResult { stdout: expected }
+  })
+}
+
 test "a rule for a misspelled channel changes nothing, and gets a warning" with scenarios {
   with_example(() => {
     rows = """
