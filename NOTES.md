@@ -28,6 +28,7 @@
 13. Without `pass_on`, or with an empty list, no share moves.
 14. Passing on moves credit, and never makes or loses a cent of it.
 15. A return takes nothing from a contact that passed its shares on.
+16. A channel has one row, one time limit and one spend, whether it's written with `İ`, `I` or `i`.
 
 ## Other rules
 - A path starts after the buyer's previous order, even a free or a returned one.
@@ -54,6 +55,8 @@
   each in proportion to what the order's shares still hold.
 - Channels, types and column names ignore case, and `referer` is taken for `referrer`. Customer and
   order ids have to match exactly, apart from spaces around them.
+- In a channel's name, an `I` or an `i` with a separate dot above it (U+0307) is `i` too.
+- Rules that have one channel twice in `channels`, as `indirim` and `İndirim`, are refused.
 - Contacts at the same instant go view, email, click, and then by channel name and referrer.
 - One customer's orders at the same instant are one purchase, and share a path.
 - A contact or an order that's repeated exactly counts once, and only a referrer's host is compared.

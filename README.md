@@ -142,6 +142,9 @@ optional, and lengths of time are written as `"30d"`, `"12h"` or `"1d12h"`.
 Channels' names ignore case and surrounding spaces. One that's in `channels` or `pass_on`, but that no
 contact in the input has, gets a warning, since it may be misspelled.
 
+In events and rules alike, the Turkish `İ` in a channel's name is the same as `I` and `i`, and is
+printed as `i`. The dotless `ı` is a letter of its own, so `KIŞ` and `kış` are two channels.
+
 ### Payment pages
 
 A contact is dropped if the first host in its referrer, or the first in its channel's name, is on the

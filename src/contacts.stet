@@ -16,4 +16,12 @@ pub data Contact {
 pub const no_contact = "(no contact)"
 
 // Exports disagree on case, and "Search" mustn't escape the limit that was set for "search".
-pub fn channel_name(written: Str) -> Text { unicode.name_key(written) }
+pub fn channel_name(written: Str) -> Text {
+  if written.is_ascii() { return unicode.name_key(written) }
+
+  // name_key would make İ an i with a separate dot, and some exports already write it so.
+  key = unicode.name_key(written.replace("İ", "i"))
+  if key.contains(dotted_i) { unicode.nfc(key.replace(dotted_i, "i")) } else { key }
+}
+
+const dotted_i = "i\u{307}"
