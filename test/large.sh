@@ -94,3 +94,19 @@ awk 'BEGIN {
 grep -q "^Net revenue  *$net\$" report
 grep -q 'found 100,*000 rows with a line break.* notes.csv:2$' warnings
 [ "$(grep -c 'no contact has it' warnings)" = 20000 ]
+
+# Very long labels, which finding the host mustn't go over again for each word or escape.
+awk 'function click(second, piece) {
+  printf "2026-03-02T00:00:0%dZ,click,ann,referral,", second
+  for (i = 0; i < 200000; i++) printf "%s", piece
+  print " paypal.com,,"
+}
+BEGIN {
+  print "time,type,customer,channel,referrer,order,amount"
+  count = split("1. ,Ad #2 ,%20,%,.,a@,/,http://a ", pieces, ",")
+  for (k = 1; k <= count; k++) click(k, pieces[k])
+  print "2026-03-03T00:00:00Z,order,ann,,,L,80.00"
+}' > labels.csv
+
+"$PROGRAM" order L labels.csv > order
+[ "$(grep -c 'from a payment page$' order)" = 8 ]
