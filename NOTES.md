@@ -1,10 +1,9 @@
 # Notes
 
 ## Open questions about the spec
-- May `pass_on` give credit to a click or an email that isn't on the order's path? The ticket says
-  "the buyer's latest", but that one may be beyond its time limit, from a payment page, or before the
-  previous order, and rules 2, 3 and 5 say that those earn nothing. So they're skipped as views are,
-  and the latest one on the path receives. If the path has none, the contact keeps its shares.
+- Whose is `https://blog.example%2Fb@paypal.com/`? If an escape stands for its character it's the
+  blog's, but it has the shape of `https://a%2Fb@paypal.com/`, which has to be PayPal's. It's read as
+  PayPal's, as a browser would.
 
 ## Rules that must always hold
 1. Under every method, an order's shares add up to its value, to the cent.

@@ -42,8 +42,8 @@ one channel is one step.
 The exit code is 1 for a mistake in the events or an unknown order, 2 for a wrong option, wrong rules
 or an unreadable file, and 3 if output was lost. Repeated contacts and orders, and returns of orders
 that aren't in the input, are left out with a warning. A repeated return is refused. Ten million rows
-take 12 to 20 seconds, depending on the machine, and about 2.6 GB of memory. `statement` takes
-about as long as `report`.
+take 10 to 20 seconds, depending on the machine, and about 2.6 GB of memory, or several times that if
+their referrers are long. `statement` takes about as long as `report`.
 
 ## Closing a month
 
@@ -151,8 +151,8 @@ A contact is dropped if the first host in its referrer, or the first in its chan
 list of payment hosts or is a subdomain of one.
 
 - **An address may be encoded,** wholly or in part, and with or without a scheme, as in
-  `https:%2F%2Fwww.paypal.com%2F` or `paypal.com%2Fpay`. A bad escape before or after the host doesn't
-  hide it. It's decoded only once, so `https%253A%252F%252Fwww.paypal.com%252F` earns.
+  `https:%2F%2Fwww.paypal.com%2F` or `paypal.com%2Fpay`. A bad escape, as in `paypal.com%2`, doesn't
+  hide the host. It's decoded only once, so `https%253A%252F%252Fwww.paypal.com%252F` earns.
 - **It may have a label,** as in `1. Referral: paypal.com` or `source=paypal.com`. A host is a run of
   letters of any alphabet, digits, hyphens, underscores and dots, with a dot that isn't at either end.
   So `paypal.com-referral` earns, and so does `v1.2 paypal.com`, whose first host is `v1.2`.

@@ -1,5 +1,8 @@
 # Reviews
 
+Each review describes the commit that it names. Bugs 1 to 4 have since been fixed, `paypal.com%2Fpay`
+is dropped, and a heading such as `Currency Code` gets a warning.
+
 ## 2027-01-07, of e3523c0
 
 Two bugs, both of which let a payment page earn credit. None was found in the sums or in `pass_on`.
