@@ -116,6 +116,9 @@ fn host_after_user(rest: Str) -> Str? {
 // Whether what comes before a host is only a label, or a scheme. If not, the host is in the path,
 // query or fragment of some other address.
 fn is_label(before: Str) -> Bool {
+  // Most have nothing that could start one of those, and needn't be split into words.
+  if before.trim_suffix("://").find_in(host_ends) is none { return true }
+
   words = unicode.split_where(before, char => char.is_space() or char == '|')
   for index, written in words {
     word = unicode.split_prefix_where(written, char => char is '(' | '[' | '"' | '\'' | '.').1
