@@ -139,6 +139,9 @@ optional, and lengths of time are written as `"30d"`, `"12h"` or `"1d12h"`.
 | `not_payment_hosts` | Hosts to take off that list, as when you advertise on one | none |
 | `pass_on` | Channels whose contacts [pass their credit back](#passing-credit-back) | none |
 
+A channel with no `view_limit` of its own gives views the shorter of its limit and the file's
+`view_limit`. Its own `view_limit` may be longer than its `limit`.
+
 Channels' names ignore case and surrounding spaces. One that's in `channels` or `pass_on`, but that no
 contact in the input has, gets a warning, since it may be misspelled.
 
