@@ -1,5 +1,14 @@
-// Host names, for recognizing a referral from a payment page.
+// Finds the host that a contact came from, and whether it's on a list of payment hosts. README.md
+// gives the rule under "Payment pages", and these are its steps:
+//
+// 1. Decode the address once (`host_of`).
+// 2. Take out a user's name (`without_user`).
+// 3. Find the first name that has a dot inside it (`split_at_dotted_name`).
+// 4. Don't count it if it's in a path, a query or a fragment (`is_label`).
+// 5. If that leaves no host, take the name that the address starts with (`dotless_host`).
+// 6. Look for a site or its parent domains on the list, or an app's whole name (`Host.is_listed`).
 import unicode
+import ./escapes { decode, escaped_byte }
 
 pub data Host {
   name: Text = "",
@@ -13,111 +22,107 @@ pub data Host {
 // This doesn't use a strict URL parser, because exports are full of addresses that one would
 // refuse, and a stray space in the query mustn't hide a payment page.
 pub fn host_of(address: Str) -> Host {
-  (plain, some(_)) = address.cut('%') else return plain_host_of(address)
+  (plain, some(_)) = address.cut('%') else return host_of_decoded(address)
 
   // Most escapes come after the host, in a long query that would be slow to decode.
-  if first_host(plain[..plain.find_last('/') else 0]) is some(host) { return host }
+  if dotted_host(plain[..plain.find_last('/') else 0]) is some(host) { return host }
 
-  // The user's name is taken out first, since an escape in it doesn't end it.
-  plain_host_of(decode(without_user(address)))
+  // A login is taken out before decoding, since an escape in it doesn't end it.
+  host_of_decoded(decode(without_login(address) else address))
 }
 
-const word_ends = ascii_set("?#/\\ \t,|>()[]")
+fn host_of_decoded(address: Str) -> Host { dotted_host(address) else dotless_host(address) }
 
-// Turns "https://ann:secret@paypal.com" into "https://paypal.com".
-fn without_user(address: Str) -> Text {
-  (scheme, some(rest)) = address.cut_text("//") else return address
-  (user, some(_)) = up_to(word_ends, rest).cut_last('@') else return address
-
-  // In "https://paypal.com%2F%3Fto=ann@shop.example", the @ is in an encoded query.
-  if decode(user).cut('.') is (_, some(after_dot)) and after_dot.has('?') { return address }
-  "{scheme}//{rest[user.size + 1..]}"
-}
-
-const bad_escape = "\u{fffd}"  // As utf8_lossy writes the bytes that aren't UTF-8.
-
-// percent_decode would refuse the whole address for one bad escape.
-fn decode(address: Str) -> Text {
-  pieces = address.bytes.split('%').list()
-  var decoded = copy pieces[0]
-  for piece in pieces[1..] {
-    if escaped_byte(piece) is some(byte) {
-      decoded.push(byte)
-      decoded.extend(piece[2..])
-    } else {
-      decoded.extend(bad_escape)
-      decoded.extend(piece)
-    }
-  }
-
-  decoded.utf8_lossy()
-}
-
-fn escaped_byte(after_percent: [u8]) -> u8? {
-  digits = try after_percent.slice(0, 2)
-  u8(try digits.parse_digits(16))
-}
-
-fn plain_host_of(address: Str) -> Host {
-  first_host(address) else Host { name: normalized(first_name(address)) }
-}
-
-fn first_host(address: Str) -> Host? {
+// Returns the first name with a dot inside it, unless that's in a path, a query or a fragment.
+fn dotted_host(address: Str) -> Host? {
   if not address.has('.') { return none }
-  text = without_user(address)
-  (before, name, after) = try split_at_host(text)
-  if before.is_empty() {
-    return Host { name: normalized(host_after_user(after) else name) }
-  }
-
+  shortened = without_user(address)
+  (before, name, _) = try split_at_dotted_name(shortened else address)
   if not is_label(before) { return none }
-  Host { name: normalized(name), is_app: before.lower_ascii().ends_with("android-app://") }
+  is_app = before.last_bytes(app_scheme.size).equals_no_case_ascii(app_scheme)
+  Host { name: normalized(name), is_app }
 }
+
+const app_scheme = "android-app://"
 
 fn normalized(host: Str) -> Text { host.trim_chars(".").lower_ascii() }
 
-// Finds the first run of a name's characters that has a dot inside it. Returns what comes before
-// it, the run, and what comes after.
-fn split_at_host(text: Str) -> (Str, Str, Str)? {
-  var start = 0
-  for (at, char) in unicode.char_indices(text) {
-    if is_name_char(char) or (at > start and is_accent(char)) { continue }
-
-    // An escape that's still here was encoded twice, and doesn't stand for its character.
-    if char == '%' and escaped_byte(text[at + 1..]) is not none { continue }
-
-    if has_inner_dot(text[start..at]) { return (text[..start], text[start..at], text[at..]) }
-    start = at + char.utf8_size()
-  }
-
-  if has_inner_dot(text[start..]) { (text[..start], text[start..], "") } else { none }
+// Takes out a user's name, since one with a dot would be mistaken for the host. Returns none if
+// there's nothing to take out, which saves copying most addresses.
+fn without_user(address: Str) -> Text? {
+  (before_at, some(after_at)) = address.cut('@') else return none
+  if is_email_address(before_at, after_at) { after_at } else { without_login(address) }
 }
 
-fn is_name_char(char: Char) -> Bool {
-  if Int(char) < 128 {
-    return char is 'a'..='z' | 'A'..='Z' | '0'..='9' | '-' | '_' | '.'
+// In "ann.lee@paypal.com", what looks like the first host is the start of a user's name. This
+// doesn't apply after a label, so the host in "Email: ann.lee@paypal.com" is ann.lee.
+fn is_email_address(user: Str, domain: Str) -> Bool {
+  if user.has('/') { return false }  // Most are ruled out here, without a search.
+  rest = if split_at_dotted_name(user) is some(("", _, after)) { after } else { user }
+  rest.chars.all(char => is_name_char(char) or char is ':' | '+')
+    and split_at_dotted_name(rest) is none
+    and split_at_dotted_name(domain) is some(("", _, _))
+}
+
+// A login is a user's name and any password after "//", as in "https://ann:secret@paypal.com".
+fn without_login(address: Str) -> Text? {
+  (before, some(rest)) = address.cut_text("//") else return none
+  login = try authority_of(rest).login
+
+  // In "https://paypal.com%2F%3Fto=ann@shop.example", the @ is in an encoded query.
+  if login.has('%') and decode(login).cut('.') is (_, some(after_dot)) and after_dot.has('?') {
+    return none
   }
 
+  address[..before.size + 2] + rest[login.size + 1..]
+}
+
+// Finds the first run of a name's characters that has a dot inside it. Returns what comes before
+// it, the run, and what comes after.
+fn split_at_dotted_name(text: Str) -> (Str, Str, Str)? {
+  if not text.has('.') { return none }
+  var start = 0
+  loop {
+    end = end_of_name(text, start)
+    if has_inner_dot(text[start..end]) { return (text[..start], text[start..end], text[end..]) }
+    (_, mark_size) = try text.decode_char(end)
+    start = end + mark_size
+  }
+}
+
+fn end_of_name(text: Str, start: Int) -> Int {
+  var at = start
+  loop {
+    at = text.skip(at, ascii_name_chars)
+    (char, size) = text.decode_char(at) else return at
+
+    // An escape that's still here was encoded twice, and doesn't stand for its character.
+    is_escape = char == '%' and escaped_byte(text[at + 1..]) is not none
+    if not (is_name_char(char) or (at > start and is_accent(char)) or is_escape) { return at }
+    at += size
+  }
+}
+
+const ascii_name_chars =
+  ascii_set_where(c => c is 'a'..='z' | 'A'..='Z' | '0'..='9' | '-' | '_' | '.')
+
+fn is_name_char(char: Char) -> Bool {
+  if Int(char) < 128 { return ascii_name_chars.has(u8(Int(char))) }
   unicode.is_letter(char) or unicode.is_digit(char)
 }
 
 // Some alphabets write part of a letter as a separate character.
-fn is_accent(char: Char) -> Bool { unicode.category(char) is :nonspacing_mark | :spacing_mark }
+fn is_accent(char: Char) -> Bool {
+  Int(char) >= 128 and unicode.category(char) is :nonspacing_mark | :spacing_mark
+}
 
 fn has_inner_dot(run: Str) -> Bool { run.trim_chars(".").has('.') }
-
-// In "ann.lee@paypal.com", what looks like the first host is the start of a user's name.
-fn host_after_user(rest: Str) -> Str? {
-  (between, host, _) = try split_at_host(rest)
-  user = try between.strip_suffix("@")
-  if user.chars.all(char => is_name_char(char) or char is ':' | '+') { host } else { none }
-}
 
 // Whether what comes before a host is only a label, or a scheme. If not, the host is in the path,
 // query or fragment of some other address.
 fn is_label(before: Str) -> Bool {
   // Most have nothing that could start one of those, and needn't be split into words.
-  if before.trim_suffix("://").find_in(host_ends) is none { return true }
+  if before.trim_suffix("://").find_in(tail_starts) is none { return true }
 
   words = unicode.split_where(before, char => char.is_space() or char == '|')
   for index, written in words {
@@ -133,13 +138,14 @@ fn is_label(before: Str) -> Bool {
   true
 }
 
-const host_ends = ascii_set("/\\?#")
-const query_starts = ascii_set("?#")
+// An address's tail is its path, query and fragment.
+const tail_starts = ascii_set("/\\?#")
+const query_or_fragment_starts = ascii_set("?#")
 
 // A query may have spaces in it, and so may the path of an address with a scheme.
 fn hides_later_words(word: Str) -> Bool {
-  (word.cut_text("://") is (_, some(address)) and address.find_in(host_ends) is not none)
-    or (word.starts_with("/") and word.find_in(query_starts) is not none)
+  (word.cut_text("://") is (_, some(address)) and address.find_in(tail_starts) is not none)
+    or (word.starts_with("/") and word.find_in(query_or_fragment_starts) is not none)
     or (word.cut('?') is (_, some(query)) and query.has('='))
 }
 
@@ -155,15 +161,31 @@ fn has_fragment(word: Str, is_first: Bool) -> Bool {
   (is_first or page != "") and rest.get(0) is not some('0'..='9')
 }
 
-// Stands in for the host where none has a dot, as in "http://localhost/" or "google / cpc".
-fn first_name(address: Str) -> Str {
+// A name such as "localhost" is kept for two reasons. It tells one referrer from another, so that
+// two contacts aren't taken for a repeat, and a shop may list it as a payment host.
+fn dotless_host(address: Str) -> Host {
   (scheme, after_scheme) = address.cut_text("://")
-  rest = if up_to(word_ends, scheme) == scheme { after_scheme else address } else { address }
-  (before_at, after_at) = up_to(word_ends, rest).cut_last('@')
-  unicode.trim((after_at else before_at).cut(':').0)
+  rest = if after_scheme is some(after) and scheme.find_in(authority_ends) is none {
+    after
+  } else {
+    address
+  }
+
+  Host { name: normalized(unicode.trim(authority_of(rest).host)) }
 }
 
-fn up_to(ends: AsciiSet, text: Str) -> Str { text[..text.find_in(ends) else text.size] }
+// The part of an address between its scheme and its tail, such as "ann:secret@localhost:8080".
+data Authority { login: Str?, host: Str }
+
+// Reads the one that this text starts with.
+fn authority_of(text: Str) -> Authority {
+  (first, after_at) = text[..text.find_in(authority_ends) else text.size].cut_last('@')
+  (host, _port) = (after_at else first).cut(':')
+  Authority { login: if after_at is none { none } else { first }, host }
+}
+
+// These start an address's tail, or set the address apart from its label.
+const authority_ends = ascii_set("?#/\\ \t,|>()[]")
 
 // An app's name runs backwards, so com.acme.shop.app has nothing to do with shop.app.
 pub spec fn Host.matches(self, entry: Text) -> Bool {

@@ -25,8 +25,6 @@ test "any text has a host, which is part of it once it's decoded" (text: Text) {
   expect decode(address).lower_ascii().contains(host_of(address).name)
 }
 
-test "decoding undoes any encoding" (text: Text) { expect decode(text.percent_encode()) == text }
-
 // An address is decoded only once.
 expect host_of("https%253A%252F%252Fwww.paypal.com%252F").name == "https%3a%2f%2fwww.paypal.com%2f"
 expect host_of("https%3A%2F%2Fpaypal%252Ecom%2F").name == "paypal%2ecom"
@@ -35,6 +33,7 @@ expect host_of("https%3A%2F%2Fpaypal.com%252F.blog.example").name == "paypal.com
 // An escape in a user's name or in a query doesn't change the host.
 expect host_of("https://paypal.com%2F%3Fto=ann@shop.example").name == "paypal.com"
 expect host_of("https://a%2Fb@paypal.com/?back=https%3A%2F%2Fshop.example").name == "paypal.com"
+expect host_of("https://blog.example%2Fb@paypal.com/").name == "paypal.com"
 expect host_of("https://a%3A%2F%2Fb@paypal.com/").name == "paypal.com"
 expect host_of("blog.example/?from=https%3A%2F%2Fpaypal.com").name == "blog.example"
 
@@ -75,10 +74,16 @@ expect host_of("Email: ann.lee@paypal.com").name == "ann.lee"
 expect host_of("paypal.com@referral").name == "paypal.com"
 expect host_of("paypal.com;ann@blog.example").name == "paypal.com"
 
+test "a name with no dot is found without its user, its port or its label" {
+  address =
+    "{each("", "http://")}{each("", "ann@", "ann:a@b@")}LocalHost{each("", ":80/a", " / cpc")}"
+  expect host_of(address).name == "localhost"
+}
+
 test "decoding all of an address would give the same host" (picks: List<u8>) {
   pieces = ["a.b", "c", ".", "/", "//", "http://", "@", ":", "?", "#", "=", " ", "%2F", "%40", "%"]
   address = picks.map(pick => pieces[Int(pick) % pieces.size]).join("")
-  expect host_of(address) == plain_host_of(decode(without_user(address)))
+  expect host_of(address) == host_of_decoded(decode(without_login(address) else address))
 }
 
 expect host_of("=.http://%2F").name == ""
