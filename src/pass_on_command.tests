@@ -1,17 +1,6 @@
 // These tests run the real commands with `pass_on` in the rules, on a simulated machine.
-import server/scenarios { CommandResult, run_command }
-import ./main
-
-fn run(command: Str, rules: Str, rows: Str) -> CommandResult {
-  events = "time,type,customer,channel,referrer,order,amount\n{rows}"
-  files = [("rules.json", rules.bytes), ("events.csv", events.bytes)]
-  var shown = CommandResult {}
-  scenarios.run(main.main, autostart: false, files: files, () => {
-    shown = run_command("{command} --rules rules.json events.csv")
-  })
-
-  shown
-}
+import server/scenarios { CommandResult }
+import ./commands { events_csv, road, rules_json }
 
 const direct = `{"pass_on": ["direct"]}`
 
@@ -37,14 +26,14 @@ test "a name that no contact has changes nothing, and gets one warning" with sce
 
     """
 
-  expect run("order 1", rules, came_back) == CommandResult {
+  expect road("order 1", [rules_json(rules), events_csv(came_back)]) == CommandResult {
     stdout: expected,
     stderr: "road: warning: the rules list the channel \"dirrect\", but no contact has it\n",
   }
 }
 
 test "a value that isn't a list of names is a mistake in the rules" with scenarios {
-  shown = run("report", `{"pass_on": "direct"}`, came_back)
+  shown = road("report", [rules_json(`{"pass_on": "direct"}`), events_csv(came_back)])
   expect shown.exit_code == 2 and shown.stdout == ""
   expect shown.stderr.starts_with("road: in the rules: ") and shown.stderr.contains("pass_on")
 }
@@ -59,7 +48,8 @@ test "a direct visit's shares go to the click before it" with scenarios {
 
     """
 
-  expect run("order 1", direct, came_back) == CommandResult { stdout: expected }
+  expect road("order 1", [rules_json(direct), events_csv(came_back)])
+    == CommandResult { stdout: expected }
 }
 
 test "a view is skipped, and a return takes nothing from a contact that passed on" with scenarios {
@@ -94,7 +84,8 @@ test "a view is skipped, and a return takes nothing from a contact that passed o
 
     """
 
-  expect run("order 2", direct, rows) == CommandResult { stdout: expected }
+  expect road("order 2", [rules_json(direct), events_csv(rows)])
+    == CommandResult { stdout: expected }
 }
 
 test "at one instant, shares go to the contact that's listed before" with scenarios {
@@ -115,7 +106,8 @@ test "at one instant, shares go to the contact that's listed before" with scenar
 
     """
 
-  expect run("order 3", direct, rows) == CommandResult { stdout: expected }
+  expect road("order 3", [rules_json(direct), events_csv(rows)])
+    == CommandResult { stdout: expected }
 }
 
 test "the report has the credit after passing, and the same paths, counts and claims"
@@ -171,7 +163,7 @@ test "the report has the credit after passing, and the same paths, counts and cl
     """
 
   rules = `{"pass_on": [" Direct ", "organic", "direct"]}`
-  expect run("report", rules, rows) == CommandResult { stdout: expected }
+  expect road("report", [rules_json(rules), events_csv(rows)]) == CommandResult { stdout: expected }
 }
 
 test "the statement has the credit after passing, and still lists direct" with scenarios {
@@ -198,5 +190,6 @@ test "the statement has the credit after passing, and still lists direct" with s
 
     """
 
-  expect run("statement", direct, rows) == CommandResult { stdout: expected }
+  expect road("statement", [rules_json(direct), events_csv(rows)])
+    == CommandResult { stdout: expected }
 }

@@ -1,20 +1,15 @@
 // These tests run the real `road statement` on a simulated machine.
-import server/scenarios { CommandResult, run_command, write_file }
-import ./main
-
-fn with_events(rows: Str, scene: fn()) {
-  text = "time,type,customer,channel,order,amount\n{rows}"
-  scenarios.run(main.main, autostart: false, files: [("events.csv", text.bytes)], scene)
-}
+import server/scenarios { CommandResult }
+import ./commands { events_csv, file, road, rules_json }
 
 const spring = """
-  2026-02-23T09:00:00Z,click,ann,social,,
-  2026-03-02T09:00:00Z,email,ann,newsletter,,
-  2026-03-09T09:00:00Z,click,ann,search,,
-  2026-03-09T09:30:00Z,order,ann,,1,1400.00
-  2026-03-20T10:00:00Z,order,bo,,2,20.00
-  2026-03-25T10:00:00Z,return,,,1,70.00
-  2026-04-20T10:00:00Z,return,,,1,350.00
+  2026-02-23T09:00:00Z,click,ann,social,,,
+  2026-03-02T09:00:00Z,email,ann,newsletter,,,
+  2026-03-09T09:00:00Z,click,ann,search,,,
+  2026-03-09T09:30:00Z,order,ann,,,1,1400.00
+  2026-03-20T10:00:00Z,order,bo,,,2,20.00
+  2026-03-25T10:00:00Z,return,,,,1,70.00
+  2026-04-20T10:00:00Z,return,,,,1,350.00
   """
 
 const spring_spend = """
@@ -50,21 +45,19 @@ test "an order is earned in its month, and each return is taken back in its own"
 
     """
 
-  with_events(spring, () => {
-    write_file("spend.csv", spring_spend)
-    expect run_command("statement events.csv spend.csv") == CommandResult { stdout: expected }
-  })
+  expect road("statement", [events_csv(spring), file("spend.csv", spring_spend)])
+    == CommandResult { stdout: expected }
 }
 
 test "months follow the zone's clocks, and a stray return has none" with scenarios {
   rows = """
-    2026-02-28T22:00:00Z,click,ann,search,,
-    2026-02-28T22:59:59Z,order,ann,,1,10.00
-    2026-02-28T23:00:00Z,order,bo,,2,20.00
-    2026-03-31T21:59:59Z,order,cy,,3,40.00
-    2026-03-31T22:00:00Z,return,,,1,10.00
-    2026-03-31T22:00:00Z,spend,,search,,4.00
-    2026-06-10T10:00:00Z,return,,,gone,5.00
+    2026-02-28T22:00:00Z,click,ann,search,,,
+    2026-02-28T22:59:59Z,order,ann,,,1,10.00
+    2026-02-28T23:00:00Z,order,bo,,,2,20.00
+    2026-03-31T21:59:59Z,order,cy,,,3,40.00
+    2026-03-31T22:00:00Z,return,,,,1,10.00
+    2026-03-31T22:00:00Z,spend,,search,,,4.00
+    2026-06-10T10:00:00Z,return,,,,gone,5.00
     """
 
   expected = """
@@ -85,23 +78,21 @@ test "months follow the zone's clocks, and a stray return has none" with scenari
 
     """
 
-  with_events(rows, () => {
-    expect run_command("statement --zone Europe/Berlin events.csv") == CommandResult {
-      stdout: expected,
-      stderr: "road: warning: left out 1 return, worth 5.00, with no order in the input. The first is of order gone, at events.csv:8\n",
-    }
-  })
+  expect road("statement --zone Europe/Berlin", [events_csv(rows)]) == CommandResult {
+    stdout: expected,
+    stderr: "road: warning: left out 1 return, worth 5.00, with no order in the input. The first is of order gone, at events.csv:8\n",
+  }
 }
 
 test "weeks are named by their Monday, and every spend row counts" with scenarios {
   rows = """
-    2026-12-30T12:00:00Z,view,ann,display,,
-    2027-01-03T12:00:00Z,click,ann,search,,
-    2027-01-04T04:59:59Z,order,ann,,1,30.00
-    2027-01-04,spend,,search,,6.00
-    2027-01-04,spend,,search,,6.00
-    2027-01-03,spend,,display,,9.00
-    2027-01-20T12:00:00Z,order,ann,,2,5.00
+    2026-12-30T12:00:00Z,view,ann,display,,,
+    2027-01-03T12:00:00Z,click,ann,search,,,
+    2027-01-04T04:59:59Z,order,ann,,,1,30.00
+    2027-01-04,spend,,search,,,6.00
+    2027-01-04,spend,,search,,,6.00
+    2027-01-03,spend,,display,,,9.00
+    2027-01-20T12:00:00Z,order,ann,,,2,5.00
     """
 
   expected = """
@@ -123,14 +114,12 @@ test "weeks are named by their Monday, and every spend row counts" with scenario
 
     """
 
-  with_events(rows, () => {
-    write_file("rules.json", `{"channels":{"display":{"view_limit":"1d"}}}`)
-    shown = run_command("statement --by week --zone America/New_York --rules rules.json events.csv")
-    expect shown == CommandResult {
-      stdout: expected,
-      stderr: "road: warning: counted 1 spend row that repeated another's time, channel and amount\n",
-    }
-  })
+  rules = rules_json(`{"channels":{"display":{"view_limit":"1d"}}}`)
+  shown = road("statement --by week --zone America/New_York", [rules, events_csv(rows)])
+  expect shown == CommandResult {
+    stdout: expected,
+    stderr: "road: warning: counted 1 spend row that repeated another's time, channel and amount\n",
+  }
 }
 
 const csv_header = "period,channel,spend,first_earned,first_returned,first_net,first_roas,last_earned,last_returned,last_net,last_roas,fading_earned,fading_returned,fading_net,fading_roas\n"
@@ -148,23 +137,20 @@ test "CSV has the same rows, with what was earned and returned" with scenarios {
 
     """
 
-  with_events(spring, () => {
-    write_file("spend.csv", spring_spend)
-    expect run_command("statement --csv events.csv spend.csv")
-      == CommandResult { stdout: "{csv_header}{expected}" }
-  })
+  expect road("statement --csv", [events_csv(spring), file("spend.csv", spring_spend)])
+    == CommandResult { stdout: "{csv_header}{expected}" }
 }
 
 test "in CSV a formula is marked but a negative figure isn't, and no ROAS is -0.00" with scenarios {
   rows = """
-    2026-01-10T09:00:00Z,click,ann,"=sum(1,2)",,
-    2026-01-10T10:00:00Z,order,ann,,1,2.01
-    2026-01-10,spend,,"=sum(1,2)",,2.00
-    2026-01-11,spend,,radio,,1200.00
-    2026-02-05T10:00:00Z,return,,,1,0.01
-    2026-02-05,spend,,"=sum(1,2)",,2.00
-    2026-03-05T10:00:00Z,return,,,1,0.01
-    2026-03-05,spend,,"=sum(1,2)",,2.01
+    2026-01-10T09:00:00Z,click,ann,"=sum(1,2)",,,
+    2026-01-10T10:00:00Z,order,ann,,,1,2.01
+    2026-01-10,spend,,"=sum(1,2)",,,2.00
+    2026-01-11,spend,,radio,,,1200.00
+    2026-02-05T10:00:00Z,return,,,,1,0.01
+    2026-02-05,spend,,"=sum(1,2)",,,2.00
+    2026-03-05T10:00:00Z,return,,,,1,0.01
+    2026-03-05,spend,,"=sum(1,2)",,,2.01
     """
 
   expected = """
@@ -175,44 +161,36 @@ test "in CSV a formula is marked but a negative figure isn't, and no ROAS is -0.
 
     """
 
-  with_events(rows, () => {
-    expect run_command("statement --csv events.csv") == CommandResult {
-      stdout: "{csv_header}{expected}",
-      stderr: "road: warning: the channel \"radio\" has spend, but no contact has it\n",
-    }
-  })
+  expect road("statement --csv", [events_csv(rows)]) == CommandResult {
+    stdout: "{csv_header}{expected}",
+    stderr: "road: warning: the channel \"radio\" has spend, but no contact has it\n",
+  }
 }
 
 test "the largest amounts have an exact ROAS" with scenarios {
   rows = """
-    2026-03-01T00:00:00Z,click,ann,a,,
-    2026-03-02T00:00:00Z,order,ann,,1,92233720368547758.06
-    2026-03-03,spend,,a,,0.01
+    2026-03-01T00:00:00Z,click,ann,a,,,
+    2026-03-02T00:00:00Z,order,ann,,,1,92233720368547758.06
+    2026-03-03,spend,,a,,,0.01
     """
 
-  with_events(rows, () => {
-    total = run_command("statement events.csv").stdout.lines()[3].words().list()
-    expect total[..4].join(" ")
-      == "Total 0.01 92,233,720,368,547,758.06 9,223,372,036,854,775,806.00"
-  })
+  total = road("statement", [events_csv(rows)]).stdout.lines()[3].words().list()
+  expect total[..4].join(" ") == "Total 0.01 92,233,720,368,547,758.06 9,223,372,036,854,775,806.00"
 }
 
 test "with no periods, nothing is printed but CSV's header" with scenarios {
-  with_events("2026-03-01T09:00:00Z,click,ann,search,,", () => {
-    expect run_command("statement events.csv") == CommandResult {}
-    expect run_command("statement --csv events.csv") == CommandResult { stdout: csv_header }
-  })
+  rows = "2026-03-01T09:00:00Z,click,ann,search,,,"
+  expect road("statement", [events_csv(rows)]) == CommandResult {}
+  expect road("statement --csv", [events_csv(rows)]) == CommandResult { stdout: csv_header }
 }
 
 test "an unknown zone or length of period is a wrong option" with scenarios {
-  with_events(spring, () => {
-    name = each("Europe/Atlantis", "europe/berlin", "+01:00", "../UTC")
-    expect run_command("statement --zone {name} events.csv") == CommandResult {
-      exit_code: 2,
-      stderr: "road: the zone \"{name}\" isn't an IANA name, such as Europe/Berlin\n",
-    }
+  name = each("Europe/Atlantis", "europe/berlin", "+01:00", "../UTC")
+  expect road("statement --zone {name}", [events_csv(spring)]) == CommandResult {
+    exit_code: 2,
+    stderr: "road: the zone \"{name}\" isn't an IANA name, such as Europe/Berlin\n",
+  }
 
-    shown = run_command("statement --by day events.csv")
-    expect shown.exit_code == 2 and shown.stdout == ""
-  })
+  shown = road("statement --by day", [events_csv(spring)])
+  expect shown.exit_code == 2 and shown.stdout == ""
 }

@@ -1,0 +1,28 @@
+// Runs the real command on a simulated machine.
+import server/scenarios { CommandResult, run_command }
+import ./main
+import ./worlds
+
+pub data File { name: Text, text: Text }
+
+pub fn file(name: Str, text: Str) -> File { File { name, text } }
+
+// Puts these rows under the usual header: time,type,customer,channel,referrer,order,amount.
+pub fn events_csv(rows: Str) -> File { file("events.csv", "{worlds.header}\n{rows}") }
+
+pub fn rules_json(text: Str) -> File { file("rules.json", text) }
+
+// Plays the scene on a new machine, whose disk has just these files.
+pub fn with_files(files: [File], scene: fn()) {
+  disk = files.map(each => (each.name[..], each.text.bytes))
+  scenarios.run(main.main, autostart: false, files: disk, scene)
+}
+
+// Runs a command such as "order 1" on these files, in this order. JSON is given with --rules.
+pub fn road(command: Str, files: [File]) -> CommandResult {
+  names =
+    files.map(each => if each.name.ends_with(".json") { "--rules {each.name}" } else { each.name })
+  var shown = CommandResult {}
+  with_files(files, () => { shown = run_command("{command} {names.join(" ")}") })
+  shown
+}
