@@ -26,3 +26,21 @@ pub fn road(command: Str, files: [File]) -> CommandResult {
   with_files(files, () => { shown = run_command("{command} {names.join(" ")}") })
   shown
 }
+
+// A click on search, then these clicks an hour apart on the next day, and order 1 the day after.
+// Each is written as "channel,referrer".
+pub fn clicks_after_search(clicks: [Str]) -> File {
+  var rows = "2026-03-01T00:00:00Z,click,ann,search,,,\n"
+  for hour, click in clicks {
+    rows.add("2026-03-02T{hour.zero_pad(2)}:00:00Z,click,ann,{click},,\n")
+  }
+
+  events_csv(rows + "2026-03-03T00:00:00Z,order,ann,,,1,80.00\n")
+}
+
+// Returns the rows of order 1's table, without their times and padding.
+pub fn earnings(files: [File]) -> List<Text> {
+  shown = road("order 1", files)
+  expect shown.exit_code == 0
+  shown.stdout.lines()[3..].map(line => line.words().list()[2..].join(" "))
+}

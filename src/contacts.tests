@@ -1,5 +1,7 @@
 // A channel is one channel, however its name is written.
 import random
+import server/scenarios { CommandResult }
+import ./commands { clicks_after_search, earnings, file, road, rules_json }
 import ./history { Collector }
 import ./rules_file
 import ./worlds { pick }
@@ -53,4 +55,35 @@ test "a channel can't be given two time limits by spelling it in two ways" {
   expect rules_file.parse(
     `{"channels": {"indirim": {}, "İndirim": {}}}`
   ) fails rules_file.BadRules { problem: "the channel indirim is listed twice" }
+}
+
+test "a channel with a capital İ has its time limit, and passes on" with scenarios {
+  clicks = clicks_after_search(["İndirim,", "DİREKT,"])
+  rules = rules_json(`{"channels": {"indirim": {"limit": "12h"}}, "pass_on": ["direkt"]}`)
+  expect earnings([rules, clicks]) == [
+    "search 80.00 80.00 80.00",
+    "indirim - - - beyond its limit of 12h",
+    "direkt 0.00 0.00 0.00 passed to search",
+  ]
+}
+
+test "a channel with a capital İ has its spend beside its credit" with scenarios {
+  rows = """
+    time,type,channel,amount
+    2026-03-01,spend,indirim,10.00
+    2026-03-02,spend,İNDİRİM,6.00
+    2026-03-03,spend,INDIRIM,4.00
+    """
+
+  clicks = clicks_after_search(["İndirim,"])
+  expected = """
+    2026-03: 80.00 ordered, 0.00 returned
+    Channel  Spend  First contact  ROAS  Last contact  ROAS  Fading weight  ROAS
+    indirim  20.00           0.00  0.00         80.00  4.00          41.98  2.10
+    search    0.00          80.00     -          0.00     -          38.02     -
+    Total    20.00          80.00  4.00         80.00  4.00          80.00  4.00
+
+    """
+
+  expect road("statement", [clicks, file("spend.csv", rows)]) == CommandResult { stdout: expected }
 }

@@ -227,32 +227,6 @@ test "names in the input can't send control characters to the terminal" with sce
   })
 }
 
-// Returns why a click just before an order earned nothing from it, or else its last figure.
-fn fate_of_click(channel: Str, referrer: Str) -> Text {
-  rows = """
-    time,type,customer,channel,referrer,order,amount
-    2026-03-02T00:00:00Z,click,ann,{channel},{referrer},,
-    2026-03-03T00:00:00Z,order,ann,,,A,9.00
-    """
-
-  write_file("in.csv", rows)
-  run_command("order A in.csv").stdout.lines()[3].split_text("  ").last() else ""
-}
-
-test "a payment page earns nothing when it's written with more than its host" with scenarios {
-  with_example(() => {
-    expect fate_of_click("paypal.com / referral", "") == "from a payment page"
-    expect fate_of_click("https://www.paypal.com/checkoutnow", "") == "from a payment page"
-    expect fate_of_click("referral", "paypal.com / referral") == "from a payment page"
-  })
-}
-
-test "a page about a payment provider sends real buyers" with scenarios {
-  with_example(() => {
-    expect fate_of_click("https://reviews.example/of/www.klarna.com", "").trim() == "9.00"
-  })
-}
-
 // Returns what `report` says of these files, having checked that the other commands say the same.
 fn report_on(files: Str) -> CommandResult {
   reported = run_command("report {files}")
@@ -339,170 +313,6 @@ fn earnings(arguments: Str) -> List<Text> {
   shown.stdout.lines()[3..].map(line => line.words().list()[2..].join(" "))
 }
 
-test "payment pages outside .com, and in apps, earn nothing" with scenarios {
-  with_example(() => {
-    rows = """
-      time,type,customer,channel,referrer,order,amount
-      2026-03-01T09:00:00Z,click,ann,paypal,,,
-      2026-03-08T09:00:00Z,click,ann,search,https://notpaypal.de/,,
-      2026-03-08T09:10:00Z,click,ann,referral,https://www.paypal.de/checkoutnow,,
-      2026-03-08T09:11:00Z,click,ann,referral,android-app://com.paypal.android.p2pmobile/,,
-      2026-03-08T09:12:00Z,click,ann,shop.app / referral,,,
-      2026-03-08T09:13:00Z,click,ann,referral,https://payments.amazon.co.uk/checkout,,
-      2026-03-08T09:21:00Z,order,ann,,,1,90.00
-      """
-
-    write_file("e.csv", rows)
-    expect earnings("e.csv") == [
-      "paypal 90.00 0.00 30.00",
-      "search 0.00 90.00 60.00",
-      "referral - - - from a payment page",
-      "referral - - - from a payment page",
-      "shop.app / referral - - - from a payment page",
-      "referral - - - from a payment page",
-    ]
-  })
-}
-
-test "a payment page earns nothing when its address is percent-encoded" with scenarios {
-  with_example(() => {
-    rows = """
-      time,type,customer,channel,referrer,order,amount
-      2026-03-01T09:00:00Z,click,ann,blog,https%3A%2F%2Fblog.example%2F%3Ffrom%3Dpaypal.com,,
-      2026-03-08T09:00:00Z,click,ann,marketplace,https://shop.app/,,
-      2026-03-08T09:10:00Z,click,ann,referral,https%3A%2F%2Fwww.paypal.com%2F,,
-      2026-03-08T09:11:00Z,click,ann,referral,HTTP%3a%2f%2fcheckout.stripe.com%3A443%2Foff%3D10%,,
-      2026-03-08T09:12:00Z,click,ann,https%3A%2F%2Fklarna.com,,,
-      2026-03-08T09:21:00Z,order,ann,,,1,90.00
-      """
-
-    write_file("e.csv", rows)
-    write_file("own.json", `{"not_payment_hosts": ["shop.app"]}`)
-    expect earnings("--rules own.json e.csv") == [
-      "blog 90.00 0.00 30.00",
-      "marketplace 0.00 90.00 60.00",
-      "referral - - - from a payment page",
-      "referral - - - from a payment page",
-      "https%3a%2f%2fklarna.com - - - from a payment page",
-    ]
-  })
-}
-
-// A click on search, then these clicks an hour apart on the next day, and an order the day after.
-// Each is written as "channel,referrer".
-fn write_clicks_after_search(clicks: [Str]) {
-  var rows = "time,type,customer,channel,referrer,order,amount\n"
-  rows.add("2026-03-01T00:00:00Z,click,ann,search,,,\n")
-  for hour, click in clicks {
-    rows.add("2026-03-02T{hour.zero_pad(2)}:00:00Z,click,ann,{click},,\n")
-  }
-
-  write_file("e.csv", rows + "2026-03-03T00:00:00Z,order,ann,,,1,80.00\n")
-}
-
-test "a payment page earns nothing when its address is partly encoded" with scenarios {
-  with_example(() => {
-    write_clicks_after_search([
-      "referral,https:%2F%2Fwww.paypal.com%2F",
-      "referral,https%3A//www.paypal.com%2Fpay",
-      "referral,https://www.paypal.com%2Fpay",
-      "referral,https://www%2Epaypal%2Ecom/",
-      "referral,paypal.com%2Fpay",
-      "referral,https://a%2Fb@paypal.com/",
-      "referral,https:%2F%2Fcheckout.stripe.com%2",
-    ])
-
-    rows = earnings("e.csv")
-    expect rows[0] == "search 80.00 80.00 80.00"
-    expect rows[1..] == List.filled(7, Text("referral - - - from a payment page"))
-  })
-}
-
-test "a payment page earns nothing, whatever punctuation its label has" with scenarios {
-  with_example(() => {
-    write_clicks_after_search([
-      "1. Referral: paypal.com,",
-      "Ref. https://www.paypal.com/,",
-      "paypal.com;referral,",
-      "source=paypal.com,",
-      "Referral #2 paypal.com,",
-      "paypal.com（参照）,",
-      "referral,paypal.com（参照）",
-      "referral,'https://www.paypal.com'",
-    ])
-
-    rows = earnings("e.csv")
-    expect rows[0] == "search 80.00 80.00 80.00"
-    expect rows.count(row => row.ends_with(" - - - from a payment page")) == 8
-  })
-}
-
-test "a payment host doesn't count in a path or a query, or after another host" with scenarios {
-  with_example(() => {
-    write_clicks_after_search([
-      "referral,http://localhost/paypal.com",
-      "referral,/cart?back=paypal.com",
-      "referral,https:%2F%2Fblog.example%2F%3Ffrom=paypal.com",
-      "v1.2 paypal.com,",
-      "source=notpaypal.com,",
-      "blog.example;https://paypal.com,",
-    ])
-
-    expect earnings("e.csv") == [
-      "search 80.00 0.00 10.40",
-      "referral 0.00 0.00 11.48",
-      "referral 0.00 0.00 11.53",
-      "referral 0.00 0.00 11.58",
-      "v1.2 paypal.com 0.00 0.00 11.62",
-      "source=notpaypal.com 0.00 0.00 11.67",
-      "blog.example;https://paypal.com 0.00 80.00 11.72",
-    ]
-  })
-}
-
-test "an app isn't a subdomain of the payment site that its name ends with" with scenarios {
-  with_example(() => {
-    write_clicks_after_search([
-      "referral,android-app://com.acme.shop.app/",
-      "referral,https://pay.shop.app/",
-      "referral,android-app://com.paypal.android.p2pmobile/",
-    ])
-
-    expect earnings("e.csv") == [
-      "search 80.00 0.00 38.02",
-      "referral 0.00 80.00 41.98",
-      "referral - - - from a payment page",
-      "referral - - - from a payment page",
-    ]
-  })
-}
-
-test "an app is known under a label or encoded, and the rules can list one" with scenarios {
-  with_example(() => {
-    write_clicks_after_search([
-      "App: Android-App:%2F%2Fcom.acme.shop.app,",
-      "referral,android-app://com.bank.mobile/",
-    ])
-
-    write_file("own.json", `{"payment_hosts": ["com.bank.mobile"]}`)
-    expect earnings("--rules own.json e.csv") == [
-      "search 80.00 0.00 38.02",
-      "app: android-app:%2f%2fcom.acme.shop.app 0.00 80.00 41.98",
-      "referral - - - from a payment page",
-    ]
-  })
-}
-
-test "an app and a site of one name are two contacts, in whichever order they come" with scenarios {
-  with_example(() => {
-    site = "2026-03-02T00:00:00Z,click,ann,referral,com.acme.shop.app,,"
-    app = "2026-03-02T00:00:00Z,click,ann,referral,android-app://com.acme.shop.app,,"
-    clicks = each([site, app, site], [app, site, app]).join("\n")
-    write_file("e.csv", "{worlds.header}\n{clicks}\n2026-03-03T00:00:00Z,order,ann,,,1,80.00")
-    expect earnings("e.csv") == ["referral - - - from a payment page", "referral 80.00 80.00 80.00"]
-  })
-}
-
 test "a heading that only resembles referrer is ignored, with a warning" with scenarios {
   with_example(() => {
     rows = """
@@ -532,42 +342,6 @@ test "a heading that only resembles currency is ignored, with a warning" with sc
     expect shown.exit_code == 0 and has_row(shown.stdout, "2 orders 10,100.00")
     expect shown.stderr
       == "road: warning: e.csv has no currency column, and \"Currency Code\" is ignored, so different currencies may be added together\n"
-  })
-}
-
-test "a channel with a capital İ has its time limit, and passes on" with scenarios {
-  with_example(() => {
-    write_clicks_after_search(["İndirim,", "DİREKT,"])
-    write_file("own.json", `{"channels": {"indirim": {"limit": "12h"}}, "pass_on": ["direkt"]}`)
-    expect earnings("--rules own.json e.csv") == [
-      "search 80.00 80.00 80.00",
-      "indirim - - - beyond its limit of 12h",
-      "direkt 0.00 0.00 0.00 passed to search",
-    ]
-  })
-}
-
-test "a channel with a capital İ has its spend beside its credit" with scenarios {
-  with_example(() => {
-    rows = """
-      time,type,channel,amount
-      2026-03-01,spend,indirim,10.00
-      2026-03-02,spend,İNDİRİM,6.00
-      2026-03-03,spend,INDIRIM,4.00
-      """
-
-    write_file("spend.csv", rows)
-    write_clicks_after_search(["İndirim,"])
-    expected = """
-      2026-03: 80.00 ordered, 0.00 returned
-      Channel  Spend  First contact  ROAS  Last contact  ROAS  Fading weight  ROAS
-      indirim  20.00           0.00  0.00         80.00  4.00          41.98  2.10
-      search    0.00          80.00     -          0.00     -          38.02     -
-      Total    20.00          80.00  4.00         80.00  4.00          80.00  4.00
-
-      """
-
-    expect run_command("statement e.csv spend.csv") == CommandResult { stdout: expected }
   })
 }
 
