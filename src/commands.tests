@@ -44,3 +44,19 @@ pub fn earnings(files: [File]) -> List<Text> {
   expect shown.exit_code == 0
   shown.stdout.lines()[3..].map(line => line.words().list()[2..].join(" "))
 }
+
+// Returns what `report` says of these files, having checked that the other commands say the same.
+pub fn report_on(files: [File]) -> CommandResult {
+  reported = road("report", files)
+  for command in ["order 1", "statement"] {
+    other = road(command, files)
+    expect (other.exit_code, other.stderr) == (reported.exit_code, reported.stderr)
+    if other.exit_code != 0 { expect other.stdout == "" }
+  }
+
+  reported
+}
+
+pub fn has_row(output: Str, words: Str) -> Bool {
+  output.lines().any(line => line.words().list().join(" ") == words)
+}

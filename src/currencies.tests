@@ -1,6 +1,8 @@
 // Amounts that are marked with different currencies are never added together.
 import random
 import unicode
+import server/scenarios { CommandResult }
+import ./commands { file, has_row, report_on }
 import ./events
 import ./history { Collector, History }
 import ./worlds { make_world, pick }
@@ -32,7 +34,7 @@ test "input is refused just when its amounts name two currencies" (seed: u64) {
   rows = make_rows(edit rng)
   var files = List.filled(3, List.filled(1, Text("{worlds.header},currency"))), marks = List<Mark>()
   for row in rows {
-    file = rng.below(files.size)
+    index = rng.below(files.size)
     has_amount = not row.ends_with(",")
     currency = if has_amount and rng.below(8) > 0 { 0 } else { rng.below(spellings.size) }
     is_marked = rng.below(3) > 0
@@ -42,9 +44,9 @@ test "input is refused just when its amounts name two currencies" (seed: u64) {
       pick(edit rng, ["", " "])
     }
 
-    files[file].push("{row},{written}")
+    files[index].push("{row},{written}")
     if has_amount and is_marked {
-      marks.push(Mark { place: "{file}.csv:{files[file].size}", currency, written })
+      marks.push(Mark { place: "{index}.csv:{files[index].size}", currency, written })
     }
   }
 
@@ -69,4 +71,40 @@ test "a row counts even if it's left out of the figures" {
     problem: "this row is in usd, and can't be added to the one in EUR at 0.csv:2",
     ..,
   }
+}
+
+test "orders in two currencies are refused" with scenarios {
+  header = "time,type,customer,order,amount,currency"
+  eu = file("eu.csv", "{header}\n2026-03-01T09:00:00Z,order,ann,1,100.00,EUR\n")
+  jp = file("jp.csv", "{header}\n2026-03-01T09:00:00Z,order,bo,2,10000,JPY\n")
+  expect report_on([eu, jp]) == CommandResult {
+    exit_code: 1,
+    stderr: "road: jp.csv:2: this row is in JPY, and can't be added to the one in EUR at eu.csv:2\n",
+  }
+}
+
+test "spend in a second currency is refused" with scenarios {
+  order = "2026-03-03T09:00:00Z,order,ann,1,80.00,EUR"
+  orders = file("orders.csv", "time,type,customer,order,amount,currency\n{order}\n")
+  spend = file("spend.csv", "time,type,channel,amount,currency\n2026-03-02,spend,search,12.00,USD")
+  expect report_on([orders, spend]) == CommandResult {
+    exit_code: 1,
+    stderr: "road: spend.csv:2: this row is in USD, and can't be added to the one in EUR at orders.csv:2\n",
+  }
+}
+
+test "one currency changes nothing, however it's written" with scenarios {
+  rows = [
+    "time,type,customer,channel,order,amount,Currency",
+    "2026-03-01T08:00:00Z,click,ann,search,,,USD",
+    "2026-03-01T09:00:00Z,order,ann,,1,100.00,EUR",
+    "2026-03-02T09:00:00Z,order,bo,,2,50.00,",
+    "2026-03-05T09:00:00Z,return,ann,,1,30.00, eur ",
+  ]
+
+  marked = file("marked.csv", rows.join("\n"))
+  unmarked = file("unmarked.csv", rows.map(row => row.cut_last(',').0).join("\n"))
+  shown = report_on([marked])
+  expect shown == CommandResult { stdout: report_on([unmarked]).stdout }
+  expect has_row(shown.stdout, "Total 70.00 120.00 120.00 120.00")
 }

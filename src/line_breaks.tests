@@ -1,5 +1,7 @@
 // Every line of a file is read as a row of its own, or else the user is told.
 import random
+import server/scenarios { CommandResult }
+import ./commands { events_csv, has_row, report_on }
 import ./history { Collector, History }
 import ./worlds { make_world, pick }
 
@@ -98,4 +100,34 @@ test "a line break counts even in a row that's otherwise empty" {
   blank: Text = "\"\n\""
   expect problem_in([headings, ["", blank]]).starts_with("1.csv:2: this row's type has a line")
   expect load([[[blank], headings, ["", "", blank]]]).warnings()[0].starts_with("found 2 rows")
+}
+
+test "a stray quote that swallows an order is refused" with scenarios {
+  rows = """
+    2026-03-01T08:00:00Z,click,cy,social,,,
+    2026-03-01T09:00:00Z,click,ann,search,"https://a.example/,,
+    2026-03-01T09:21:00Z,order,ann,,,1,80.00
+    2026-03-02T09:00:00Z,click,bo,search,https://b.example/?q=24",,
+    """
+
+  expect report_on([events_csv(rows)]) == CommandResult {
+    exit_code: 1,
+    stderr: "road: events.csv:3: this row's referrer has a line break. Look for a stray quote\n",
+  }
+}
+
+test "a note may run over lines, with a warning" with scenarios {
+  rows = """
+    time,type,customer,order,amount,note
+    2026-03-01T09:00:00Z,order,ann,1,10.00,
+    2026-03-02T09:00:00Z,order,bo,2,500.00,"Leave it
+    at the back door"
+    2026-03-03T09:00:00Z,order,cy,3,20.00,
+    """
+
+  shown = report_on([commands.file("events.csv", rows)])
+  expect shown.exit_code == 0 and has_row(shown.stdout, "3 orders 530.00")
+  expect has_row(shown.stdout, "(no contact) 0.00 530.00 530.00 530.00")
+  expect shown.stderr
+    == "road: warning: found 1 row with a line break in a cell, where a stray quote could hide other rows. The first starts at events.csv:3\n"
 }

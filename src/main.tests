@@ -1,6 +1,7 @@
 // These tests run the real main on a simulated machine.
 import random
 import server/scenarios { CommandResult, run_command, start_command, write_file }
+import ./commands { has_row }
 import ./worlds { pick }
 
 const example_contacts: Str = embed "../example/contacts.csv"
@@ -149,10 +150,6 @@ test "all of an order's returns are listed, oldest first" with scenarios {
   })
 }
 
-fn has_row(output: Str, words: Str) -> Bool {
-  output.lines().any(line => line.words().list().join(" ") == words)
-}
-
 test "both commands use the rules' half-life and payment hosts" with scenarios {
   with_example(() => {
     write_file("own.json", `{"half_life": "1d", "payment_hosts": ["bank.example"]}`)
@@ -237,73 +234,6 @@ fn report_on(files: Str) -> CommandResult {
   }
 
   reported
-}
-
-test "a stray quote that swallows an order is refused" with scenarios {
-  with_example(() => {
-    rows = """
-      time,type,customer,channel,referrer,order,amount
-      2026-03-01T08:00:00Z,click,cy,social,,,
-      2026-03-01T09:00:00Z,click,ann,search,"https://a.example/,,
-      2026-03-01T09:21:00Z,order,ann,,,1,80.00
-      2026-03-02T09:00:00Z,click,bo,search,https://b.example/?q=24",,
-      """
-
-    write_file("e.csv", rows)
-    expect report_on("e.csv") == CommandResult {
-      exit_code: 1,
-      stderr: "road: e.csv:3: this row's referrer has a line break. Look for a stray quote\n",
-    }
-  })
-}
-
-test "a note may run over lines, with a warning" with scenarios {
-  with_example(() => {
-    rows = """
-      time,type,customer,order,amount,note
-      2026-03-01T09:00:00Z,order,ann,1,10.00,
-      2026-03-02T09:00:00Z,order,bo,2,500.00,"Leave it
-      at the back door"
-      2026-03-03T09:00:00Z,order,cy,3,20.00,
-      """
-
-    write_file("e.csv", rows)
-    shown = report_on("e.csv")
-    expect shown.exit_code == 0 and has_row(shown.stdout, "3 orders 530.00")
-    expect has_row(shown.stdout, "(no contact) 0.00 530.00 530.00 530.00")
-    expect shown.stderr
-      == "road: warning: found 1 row with a line break in a cell, where a stray quote could hide other rows. The first starts at e.csv:3\n"
-  })
-}
-
-test "orders in two currencies are refused" with scenarios {
-  with_example(() => {
-    header = "time,type,customer,order,amount,currency"
-    write_file("eu.csv", "{header}\n2026-03-01T09:00:00Z,order,ann,1,100.00,EUR\n")
-    write_file("jp.csv", "{header}\n2026-03-01T09:00:00Z,order,bo,2,10000,JPY\n")
-    expect report_on("eu.csv jp.csv") == CommandResult {
-      exit_code: 1,
-      stderr: "road: jp.csv:2: this row is in JPY, and can't be added to the one in EUR at eu.csv:2\n",
-    }
-  })
-}
-
-test "one currency changes nothing, however it's written" with scenarios {
-  with_example(() => {
-    rows = [
-      "time,type,customer,channel,order,amount,Currency",
-      "2026-03-01T08:00:00Z,click,ann,search,,,USD",
-      "2026-03-01T09:00:00Z,order,ann,,1,100.00,EUR",
-      "2026-03-02T09:00:00Z,order,bo,,2,50.00,",
-      "2026-03-05T09:00:00Z,return,ann,,1,30.00, eur ",
-    ]
-
-    write_file("e.csv", rows.join("\n"))
-    write_file("unmarked.csv", rows.map(row => row.cut_last(',').0).join("\n"))
-    shown = report_on("e.csv")
-    expect shown == CommandResult { stdout: report_on("unmarked.csv").stdout }
-    expect has_row(shown.stdout, "Total 70.00 120.00 120.00 120.00")
-  })
 }
 
 // Returns the rows of order 1's table, without their times and padding.
@@ -458,17 +388,5 @@ test "report and order print what they would without the spend rows" with scenar
     command = each("report", "order 1", "report --rules rules.json")
     expect run_command("{command} e.csv") == run_command("{command} bare.csv")
     expect run_command("{command} e.csv e.csv") == run_command("{command} bare.csv bare.csv")
-  })
-}
-
-test "spend in a second currency is refused" with scenarios {
-  with_example(() => {
-    order = "2026-03-03T09:00:00Z,order,ann,1,80.00,EUR"
-    write_file("orders.csv", "time,type,customer,order,amount,currency\n{order}\n")
-    write_file("spend.csv", "time,type,channel,amount,currency\n2026-03-02,spend,search,12.00,USD")
-    expect report_on("orders.csv spend.csv") == CommandResult {
-      exit_code: 1,
-      stderr: "road: spend.csv:2: this row is in USD, and can't be added to the one in EUR at orders.csv:2\n",
-    }
   })
 }
