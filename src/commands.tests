@@ -60,3 +60,13 @@ pub fn report_on(files: [File]) -> CommandResult {
 pub fn has_row(output: Str, words: Str) -> Bool {
   output.lines().any(line => line.words().list().join(" ") == words)
 }
+
+// One order, with a contact from each channel a day apart.
+pub fn sale_rows(id: Str, amount: Str, channels: [Str]) -> Text {
+  var rows = "2026-03-20T00:00:00Z,order,{id},,,{id},{amount}\n"
+  for index, channel in channels {
+    rows.add("2026-03-1{index}T00:00:00Z,click,{id},{channel},,,\n")
+  }
+
+  rows
+}

@@ -1,8 +1,6 @@
 // These tests run the real main on a simulated machine.
-import random
 import server/scenarios { CommandResult, run_command, start_command, write_file }
 import ./commands { has_row }
-import ./worlds { pick }
 
 const example_contacts: Str = embed "../example/contacts.csv"
 const example_orders: Str = embed "../example/orders.csv"
@@ -221,152 +219,6 @@ test "names in the input can't send control characters to the terminal" with sce
     write_sales(sale_rows("A\u{1b}", "1", ["a\u{1b}", "b"]))
     shown = run_command(each("report in.csv", "order A\u{1b} in.csv", "statement in.csv"))
     expect shown.exit_code == 0 and not shown.stdout.contains("\u{1b}")
-  })
-}
-
-// Returns what `report` says of these files, having checked that the other commands say the same.
-fn report_on(files: Str) -> CommandResult {
-  reported = run_command("report {files}")
-  for command in ["order 1", "statement"] {
-    other = run_command("{command} {files}")
-    expect (other.exit_code, other.stderr) == (reported.exit_code, reported.stderr)
-    if other.exit_code != 0 { expect other.stdout == "" }
-  }
-
-  reported
-}
-
-// Returns the rows of order 1's table, without their times and padding.
-fn earnings(arguments: Str) -> List<Text> {
-  shown = run_command("order 1 {arguments}")
-  expect shown.exit_code == 0
-  shown.stdout.lines()[3..].map(line => line.words().list()[2..].join(" "))
-}
-
-test "a heading that only resembles referrer is ignored, with a warning" with scenarios {
-  with_example(() => {
-    rows = """
-      time,type,customer,channel,Referrer URL,order,amount
-      2026-03-01T09:00:00Z,click,ann,search,,,
-      2026-03-08T09:00:00Z,click,ann,referral,https://www.paypal.com/,,
-      2026-03-08T09:21:00Z,order,ann,,,1,90.00
-      """
-
-    write_file("e.csv", rows)
-    expect earnings("e.csv") == ["search 90.00 0.00 30.00", "referral 0.00 90.00 60.00"]
-    expect report_on("e.csv").stderr
-      == "road: warning: e.csv has no referrer column, and \"Referrer URL\" is ignored, so payment pages may earn credit\n"
-  })
-}
-
-test "a heading that only resembles currency is ignored, with a warning" with scenarios {
-  with_example(() => {
-    rows = """
-      time,type,customer,order,amount,Currency Code
-      2026-03-03T00:00:00Z,order,ann,1,100,EUR
-      2026-03-03T00:00:00Z,order,bo,2,10000,JPY
-      """
-
-    write_file("e.csv", rows)
-    shown = report_on("e.csv")
-    expect shown.exit_code == 0 and has_row(shown.stdout, "2 orders 10,100.00")
-    expect shown.stderr
-      == "road: warning: e.csv has no currency column, and \"Currency Code\" is ignored, so different currencies may be added together\n"
-  })
-}
-
-test "a rule for a misspelled channel changes nothing, and gets a warning" with scenarios {
-  with_example(() => {
-    rows = """
-      time,type,customer,channel,referrer,order,amount
-      2026-03-01T09:00:00Z,view,ann,display,,,
-      2026-03-08T09:00:00Z,order,ann,,,1,90.00
-      """
-
-    write_file("e.csv", rows)
-    write_file("own.json", `{"channels": {"dispaly": {"view_limit": "1d"}}}`)
-    shown = report_on("--rules own.json e.csv")
-    expect has_row(shown.stdout, "display 30d 90.00 90.00 90.00 90.00")
-    expect shown == CommandResult {
-      stdout: report_on("e.csv").stdout,
-      stderr: "road: warning: the rules list the channel \"dispaly\", but no contact has it\n",
-    }
-  })
-}
-
-fn some_of(edit rng: random.Rng, names: [Str]) -> List<Text> {
-  rng.sample(names.map(name => Text(name)), rng.below(names.size + 1))
-}
-
-// What the warnings have in quotes, each with what comes before it.
-fn quoted_in(stderr: Str) -> List<Text> { stderr.lines().map(line => Text(line.cut_last('"').0)) }
-
-test "each heading that may be a file's referrer is named" (seed: u64) with scenarios {
-  var rng = random.new(seed)
-  with_example(() => {
-    lookalikes = ["Referrer URL", " HTTP_REFERER ", "ReFeR", "page.referrer", "Preferred"]
-    var expected = List<Text>()
-    for file in ["a.csv", "b.csv"] {
-      near = some_of(edit rng, lookalikes)
-      exact = pick(edit rng, ["", "", "referrer", " Referer"])
-      write_file(file, "time,type,ref,{near.join(",")},{exact},note\n")
-      if not exact.is_empty() { continue }
-      expected += near.map(name => "road: warning: {file} has no referrer column, and \"{name}")
-    }
-
-    write_sales(sale_rows("1", "5", []))
-    shown = report_on("a.csv in.csv b.csv")
-    expect shown.exit_code == 0 and quoted_in(shown.stderr) == expected
-  })
-}
-
-test "each heading that may be the currency of a file's amounts is named" (seed: u64)
-    with scenarios {
-  var rng = random.new(seed)
-  with_example(() => {
-    lookalikes = ["Currency Code", " ORDER_CURRENCY ", "cUrReNcY2", "shop.currency", "Concurrency"]
-    var expected = List<Text>()
-    for file in ["a.csv", "b.csv"] {
-      amount: Text = pick(edit rng, ["amount", " AMOUNT", "amounts"])
-      exact: Text = pick(edit rng, ["", "", "currency", " Currency"])
-      var headings = some_of(edit rng, lookalikes) + some_of(edit rng, ["referrer", "current"])
-      headings += ["time", "type", amount, exact]
-      rng.shuffle(edit headings)
-      write_file(file, headings.join(","))
-      if amount == "amounts" or not exact.is_empty() { continue }
-      expected += headings
-        .filter(name => lookalikes.has(name))
-        .map(name => "road: warning: {file} has no currency column, and \"{name}")
-    }
-
-    write_sales(sale_rows("1", "5", []))
-    shown = report_on("a.csv in.csv b.csv")
-    expect shown.exit_code == 0 and quoted_in(shown.stderr) == expected
-  })
-}
-
-test "just the channels in the rules that no contact has are named" (seed: u64) with scenarios {
-  var rng = random.new(seed)
-  with_example(() => {
-    names = ["a", "ab", "b", "c d", "paypal.com"]
-    listed = some_of(edit rng, names)
-    settings = listed.map(name => "\" {name.upper_ascii()}\": \{}").join(", ")
-    write_file("own.json", "\{\"channels\": \{{settings}}}")
-
-    // A contact has its channel even if it earns nothing, or is someone else's.
-    used = some_of(edit rng, names)
-    var rows = sale_rows("1", "5", [])
-    for name in used {
-      year = pick(edit rng, [2020, 2026, 2030])
-      rows.add("{year}-03-19T00:00:00Z,view,{rng.below(3)},{name},,\n")
-    }
-
-    write_sales(rows)
-    shown = report_on("--rules own.json in.csv")
-    expect shown.exit_code == 0
-    expect quoted_in(shown.stderr) == listed
-      .filter(name => not used.has(name))
-      .map(name => "road: warning: the rules list the channel \"{name}")
   })
 }
 
