@@ -1,5 +1,5 @@
 // Compares every word and figure that the three commands print with what the model expects.
-// Only the padding is ignored, which the examples in main.tests cover.
+// Only the padding is ignored, which example.tests and the commands' tests cover.
 import random
 import ./books { Books, make_books }
 import ./explain
