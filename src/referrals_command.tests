@@ -1,6 +1,6 @@
 // These tests ask the real `road order` which clicks came from a payment page.
-import server/scenarios
-import ./commands { clicks_after_search, earnings, events_csv, rules_json }
+import server/scenarios { CommandResult }
+import ./commands { clicks_after_search, earnings, events_csv, road, rules_json }
 
 test "a payment page earns nothing when it's written with more than its host" with scenarios {
   clicks = clicks_after_search([
@@ -154,4 +154,57 @@ test "an app and a site of one name are two contacts, in whichever order they co
   rows = "{clicks}\n2026-03-03T00:00:00Z,order,ann,,,1,80.00"
   expect earnings([events_csv(rows)])
     == ["referral - - - from a payment page", "referral 80.00 80.00 80.00"]
+}
+
+test "a name with no dot tells referrers apart, and can be a payment host" with scenarios {
+  rows = """
+    2026-03-01T00:00:00Z,click,ann,referral,http://localhost/a,,
+    2026-03-01T00:00:00Z,click,ann,referral,http://ann@LOCALHOST:8080/b,,
+    2026-03-01T00:00:00Z,click,ann,referral,http://intranet/a,,
+    2026-03-01T00:00:00Z,click,ann,referral,,,
+    2026-03-02T00:00:00Z,click,ann,referral,https://till/confirm,,
+    2026-03-03T00:00:00Z,order,ann,,,1,90.00
+    """
+
+  expected = """
+    Order 1: 90.00 from ann at 2026-03-03T00:00:00Z
+
+    Earned                Type   Channel   First contact  Last contact  Fading weight
+    2026-03-01T00:00:00Z  click  referral          90.00          0.00          30.00
+    2026-03-01T00:00:00Z  click  referral           0.00          0.00          30.00
+    2026-03-01T00:00:00Z  click  referral           0.00         90.00          30.00
+    2026-03-02T00:00:00Z  click  referral              -             -              -  from a payment page
+
+    """
+
+  rules = rules_json(`{"payment_hosts":["till"]}`)
+  expect road("order 1", [rules, events_csv(rows)]) == CommandResult {
+    stdout: expected,
+    stderr: "road: warning: left out 1 row that repeated a contact or an order\n",
+  }
+}
+
+test "a name before an @ is a user's, except after a label or in a query" with scenarios {
+  rows = """
+    2026-03-01T00:00:00Z,click,ann,Email: ann.lee@paypal.com,,,
+    2026-03-08T00:00:00Z,click,ann,referral,https://paypal.com@blog.example/,,
+    2026-03-08T01:00:00Z,click,ann,referral,ann.lee@paypal.com,,
+    2026-03-08T02:00:00Z,click,ann,referral,https://blog.example%2Fb@paypal.com/,,
+    2026-03-08T03:00:00Z,click,ann,referral,https://paypal.com%2F%3Fto=ann@shop.example,,
+    2026-03-09T00:00:00Z,order,ann,,,1,90.00
+    """
+
+  expected = """
+    Order 1: 90.00 from ann at 2026-03-09T00:00:00Z
+
+    Earned                Type   Channel                    First contact  Last contact  Fading weight
+    2026-03-01T00:00:00Z  click  email: ann.lee@paypal.com          90.00          0.00          30.00
+    2026-03-08T00:00:00Z  click  referral                            0.00         90.00          60.00
+    2026-03-08T01:00:00Z  click  referral                               -             -              -  from a payment page
+    2026-03-08T02:00:00Z  click  referral                               -             -              -  from a payment page
+    2026-03-08T03:00:00Z  click  referral                               -             -              -  from a payment page
+
+    """
+
+  expect road("order 1", [events_csv(rows)]) == CommandResult { stdout: expected }
 }

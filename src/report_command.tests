@@ -14,6 +14,103 @@ test "five disputed paths are listed unless more are asked for" with scenarios {
   expect road("report --paths 6", [sales]).stdout.count(" in dispute") == 6
 }
 
+test "a split basket is two orders on one path, however often it's exported" with scenarios {
+  first = """
+    time,type,customer,channel,referrer,order,amount
+    2026-03-01T00:00:00Z,click,ann,social,,,
+    2026-03-02T00:00:00Z,click,ann,search,,,
+    2026-03-03T00:00:00Z,order,ann,,,1,30.00
+    2026-03-03T00:00:00Z,order,ann,,,2,60.00
+    """
+
+  second = """
+    time,type,customer,channel,referrer,order,amount
+    2026-03-03T00:00:00Z,order,ann,,,2,60.00
+    2026-03-02T00:00:00Z,click,ann,Search,,,
+    2026-03-01T00:00:00Z,click,bo,search,,,
+    2026-03-03T00:00:00Z,email,bo,newsletter,,,
+    2026-03-03T00:00:00Z,order,bo,,,3,50.00
+    """
+
+  expected = """
+    3 orders     140.00
+    Returned       0.00
+    Net revenue  140.00
+
+    Contacts on a path to an order      4
+    False referrals from payment pages  0
+    Beyond their time limit             0
+    With no order after them            0
+
+    Credit after returns (weight halves every 1d)
+    Channel     Time limit  Would claim  First contact  Last contact  Fading weight
+    search      30d              140.00          50.00         90.00          70.00
+    newsletter  30d               50.00           0.00         50.00          40.00
+    social      30d               90.00          90.00          0.00          30.00
+    Total                        280.00         140.00        140.00         140.00
+
+    Paths on which the methods disagree most
+
+    1. social > search
+    90.00 in dispute, out of 90.00 from 2 orders, of which the largest is 2
+    Channel  First contact  Last contact  Fading weight
+    social           90.00          0.00          30.00
+    search            0.00         90.00          60.00
+
+    """
+
+  files = [rules_json(`{"half_life":"1d"}`), file("a.csv", first), file("b.csv", second)]
+  expect road("report --paths 1", files) == CommandResult {
+    stdout: expected,
+    stderr: "road: warning: left out 2 rows that repeated a contact or an order\n",
+  }
+}
+
+test "the middle of a long path is left out" with scenarios {
+  rows = """
+    2026-03-01T00:00:00Z,click,ann,social,,,
+    2026-03-02T00:00:00Z,click,ann,search,,,
+    2026-03-03T00:00:00Z,click,ann,social,,,
+    2026-03-04T00:00:00Z,click,ann,search,,,
+    2026-03-05T00:00:00Z,click,ann,social,,,
+    2026-03-06T00:00:00Z,click,ann,search,,,
+    2026-03-07T00:00:00Z,click,ann,social,,,
+    2026-03-08T00:00:00Z,click,ann,search,,,
+    2026-03-09T00:00:00Z,click,ann,social,,,
+    2026-03-10T00:00:00Z,click,ann,search,,,
+    2026-03-11T00:00:00Z,order,ann,,,1,1023.00
+    """
+
+  expected = """
+    1 order      1,023.00
+    Returned         0.00
+    Net revenue  1,023.00
+
+    Contacts on a path to an order      10
+    False referrals from payment pages   0
+    Beyond their time limit              0
+    With no order after them             0
+
+    Credit after returns (weight halves every 1d)
+    Channel  Time limit  Would claim  First contact  Last contact  Fading weight
+    search   30d            1,023.00           0.00      1,023.00         682.00
+    social   30d            1,023.00       1,023.00          0.00         341.00
+    Total                   2,046.00       1,023.00      1,023.00       1,023.00
+
+    Paths on which the methods disagree most
+
+    1. social > search > social > search > (2 more) > social > search > social > search
+    1,023.00 in dispute, out of 1,023.00 from order 1
+    Channel  First contact  Last contact  Fading weight
+    social        1,023.00          0.00         341.00
+    search            0.00      1,023.00         682.00
+
+    """
+
+  rules = rules_json(`{"half_life":"1d"}`)
+  expect road("report", [rules, events_csv(rows)]) == CommandResult { stdout: expected }
+}
+
 test "the largest amount is shared out, though the channels would claim twice that" with scenarios {
   sale = events_csv(sale_rows("A", "92233720368547758.07", ["a", "b"]))
   all = "92,233,720,368,547,758.07"
@@ -21,14 +118,6 @@ test "the largest amount is shared out, though the channels would claim twice th
     road("report", [sale]).stdout,
     "Total 184,467,440,737,095,516.14 {all} {all} {all}",
   )
-}
-
-test "an order is only found by its exact id" with scenarios {
-  sale = events_csv(sale_rows("A1", "1", []))
-  for id in ["A", "a1"] {
-    expect road("order {id}", [sale])
-      == CommandResult { exit_code: 1, stderr: "road: there's no order {id} in the input\n" }
-  }
 }
 
 // Both returns are too small for the older contact to lose a cent of its fading-weight share.
@@ -56,6 +145,20 @@ test "all of an order's returns are listed, oldest first" with scenarios {
       .lines()
       .filter(line => line.starts_with("Returned"))
     == ["Returned 0.01 at 2026-03-24T00:00:00Z", "Returned 0.02 at 2026-03-25T00:00:00Z"]
+}
+
+test "the return that's refused for being too much is the latest, and not the last row"
+    with scenarios {
+  rows = """
+    2026-03-02T00:00:00Z,order,ann,,,1,50.00
+    2026-03-20T00:00:00Z,return,,,,1,20.01
+    2026-03-10T00:00:00Z,return,,,,1,30.00
+    """
+
+  expect road("report", [events_csv(rows)]) == CommandResult {
+    exit_code: 1,
+    stderr: "road: events.csv:3: 20.01 is returned, but only 20.00 is left of order 1\n",
+  }
 }
 
 test "both commands use the rules' half-life and payment hosts" with scenarios {

@@ -141,6 +141,30 @@ test "CSV has the same rows, with what was earned and returned" with scenarios {
     == CommandResult { stdout: "{csv_header}{expected}" }
 }
 
+test "returns are taken oldest first, each from what the others left" with scenarios {
+  rows = """
+    2026-03-01T00:00:00Z,click,ann,search,,,
+    2026-03-01T00:00:00Z,click,ann,social,,,
+    2026-03-02T00:00:00Z,order,ann,,,1,1.00
+    2026-05-10T00:00:00Z,return,,,,1,0.98
+    2026-04-10T00:00:00Z,return,,,,1,0.01
+    2026-03-10T00:00:00Z,return,,,,1,0.01
+    """
+
+  expected = """
+    2026-03,social,0.00,0.00,0.00,0.00,,1.00,0.01,0.99,,0.50,0.00,0.50,
+    2026-03,search,0.00,1.00,0.01,0.99,,0.00,0.00,0.00,,0.50,0.01,0.49,
+    2026-04,search,0.00,0.00,0.01,-0.01,,0.00,0.00,0.00,,0.00,0.00,0.00,
+    2026-04,social,0.00,0.00,0.00,0.00,,0.00,0.01,-0.01,,0.00,0.01,-0.01,
+    2026-05,search,0.00,0.00,0.98,-0.98,,0.00,0.00,0.00,,0.00,0.49,-0.49,
+    2026-05,social,0.00,0.00,0.00,0.00,,0.00,0.98,-0.98,,0.00,0.49,-0.49,
+
+    """
+
+  expect road("statement --csv", [events_csv(rows)])
+    == CommandResult { stdout: "{csv_header}{expected}" }
+}
+
 test "in CSV a formula is marked but a negative figure isn't, and no ROAS is -0.00" with scenarios {
   rows = """
     2026-01-10T09:00:00Z,click,ann,"=sum(1,2)",,,
