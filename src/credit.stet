@@ -64,14 +64,14 @@ pub fn share_out(
   claim result[0].earned.first == order.amount
   claim every i in 1..result.size { result[i].earned.first == 0 }
   spec last_holder =
-    passing.receiver_of(earners.size - 1, earners, policy) else max(earners.size - 1, 0)
+    passing.rightful_receiver(earners.size - 1, earners, policy) else max(earners.size - 1, 0)
   claim every i in 0..result.size {
     result[i].earned.last.units == if i == last_holder { order.amount.units } else { 0 }
   }
 
   // A contact that passes on holds nothing, so a return has nothing to take from it.
   claim every i in 0..result.size {
-    result[i].passed_to == passing.receiver_of(i, earners, policy)
+    result[i].passed_to == passing.rightful_receiver(i, earners, policy)
   }
 
   claim every share in result {
@@ -87,7 +87,7 @@ pub fn share_out(
   claim every method: Method {
     result.map(share => share.earned.under(method)) == passing.pass_on(
       split(order.amount, road.path_to(purchase, contacts, policy), method, policy.half_life),
-      receivers_of(road.path_to(purchase, contacts, policy), policy),
+      passing.choose_receivers(road.path_to(purchase, contacts, policy), policy),
     )
   }
 
@@ -100,7 +100,7 @@ pub fn share_out(
   }
 
   path = road.path_to(Purchase { at: order.at, previous }, contacts, policy)
-  receivers = receivers_of(path, policy)
+  receivers = passing.choose_receivers(path, policy)
   first = passing.pass_on(split(order.amount, path, :first, policy.half_life), receivers)
   last = passing.pass_on(split(order.amount, path, :last, policy.half_life), receivers)
   fading = passing.pass_on(split(order.amount, path, :fading, policy.half_life), receivers)
@@ -179,15 +179,6 @@ fn split(amount: Amount, path: [Contact], method: Method, half_life: HalfLife) -
   if path.is_empty() { return [amount] }
   Money(amount).split_by_weights(methods.weigh(path, method, half_life))
     else panic("some contact has weight")
-}
-
-// Who each share is passed to, if anyone. An empty path still has its one share.
-fn receivers_of(path: [Contact], policy: Policy) -> List<Int?> {
-  claim if policy.pass_on.is_empty() {
-    every receiver in result { receiver is none }
-  }
-
-  if path.is_empty() { [none] } else { passing.receivers(path, policy) }
 }
 
 // Each return is split by what the shares still hold. Splitting it by the original weights would

@@ -8,7 +8,7 @@ pub spec fn may_receive(contact: Contact, policy: Policy) -> Bool {
 }
 
 // The rule for who gets the shares of the contact at `giver`, as claims state it.
-pub spec fn receiver_of(giver: Int, path: [Contact], policy: Policy) -> Int? {
+pub spec fn rightful_receiver(giver: Int, path: [Contact], policy: Policy) -> Int? {
   contact = path.get(giver) else return none
   if not policy.pass_on.has(contact.channel) { return none }
   path[..giver].find_last_where(earlier => may_receive(earlier, policy))
@@ -35,10 +35,15 @@ pub spec fn gathered(holder: Int, amounts: [Money], receivers: [Int?]) -> Int {
 
 // For each contact on a path, returns the position of the one that gets its shares, or none if it
 // keeps them. Only the path is searched, since the buyer's other contacts mustn't earn anything.
-pub fn receivers(path: [Contact], policy: Policy) -> List<Int?> {
-  claim result.size == path.size
-  claim every i in 0..path.size { result[i] == receiver_of(i, path, policy) }
+pub fn choose_receivers(path: [Contact], policy: Policy) -> List<Int?> {
+  claim result.size == max(path.size, 1)
+  claim every i in 0..result.size { result[i] == rightful_receiver(i, path, policy) }
   claim goes_straight_back(result)
+  claim if policy.pass_on.is_empty() {
+    every receiver in result { receiver is none }
+  }
+
+  if path.is_empty() { return [none] }  // An empty path still has its one share.
 
   var found = List<Int?>(), latest: Int? = none
   for index, contact in path {

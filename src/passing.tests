@@ -32,7 +32,7 @@ test "shares go to the latest click or email that isn't listed" {
     click("direct", day(7)),
   ]
 
-  expect receivers(path, Policy { pass_on: Set.of([Text("direct")]) })
+  expect choose_receivers(path, Policy { pass_on: Set.of([Text("direct")]) })
     == [none, none, 1, none, none, 3, 3]
 }
 
