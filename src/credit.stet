@@ -1,7 +1,9 @@
-// Shares out an order's value among the contacts that led to it.
+// Shares out an order's value among the contacts that led to it, in four steps: find the path,
+// split the value along it, pass on the shares of the listed channels, and take back the returns.
 import ./contacts { Contact, no_contact }
+import ./holdings { Holdings, held_after, total }
 import ./methods { ByMethod, Method }
-import ./orders { Amount, Money, Order, Return, cents_of }
+import ./orders { Amount, Money, Order, cents_of }
 import ./passing
 import ./policy { HalfLife, Policy }
 import ./road { Purchase }
@@ -32,9 +34,13 @@ pub spec fn kept_by(channel: Text, shares: [Share], method: Method) -> Int {
   shares.sum(share => if is_for(share, channel) { share.kept.under(method).units } else { 0 })
 }
 
-// The amounts under one method.
-pub spec fn column(amounts: [ByMethod], method: Method) -> [Money] {
-  amounts.map(each => each.under(method))
+// The amount that each share got under one method, and the amount that each kept.
+pub spec fn earned_under(shares: [Share], method: Method) -> [Money] {
+  shares.map(share => share.earned.under(method))
+}
+
+pub spec fn kept_under(shares: [Share], method: Method) -> [Money] {
+  shares.map(share => share.kept.under(method))
 }
 
 // Whether these shares account for all of an order and its returns under one method, with no share
@@ -56,11 +62,15 @@ pub fn share_out(
 ) -> List<Share> {
   require order.returned() <= order.amount
 
+  claim every method: Method { is_balanced(result, order, method) }
+
+  // Each contact that may earn has a share, and no other does.
   spec purchase = Purchase { at: order.at, previous }
   spec earners = contacts.filter(contact => road.may_earn(contact, purchase, policy))
-  claim every method: Method { is_balanced(result, order, method) }
   claim result.size == max(earners.size, 1)
   claim every i in 0..result.size { result[i].contact == earners.get(i) }
+
+  // Under first and last contact, one share has everything.
   claim result[0].earned.first == order.amount
   claim every i in 1..result.size { result[i].earned.first == 0 }
   spec last_holder =
@@ -79,88 +89,63 @@ pub fn share_out(
   }
 
   claim every method: Method {
-    result.map(share => share.kept.under(method))
-      == held_after(result.map(share => share.earned.under(method)), order.returns)
+    kept_under(result, method) == held_after(earned_under(result, method), order.returns)
   }
 
-  // Shares are rounded and then passed on whole. The returns play no part in what's earned.
+  // Shares are rounded and then passed on whole, and with no channel listed nothing moves. The
+  // returns play no part in what's earned.
   claim every method: Method {
-    result.map(share => share.earned.under(method)) == passing.pass_on(
-      split(order.amount, road.path_to(purchase, contacts, policy), method, policy.half_life),
-      passing.choose_receivers(road.path_to(purchase, contacts, policy), policy),
-    )
-  }
-
-  // With no channel listed, nothing moves.
-  claim if policy.pass_on.is_empty() {
-    every method: Method {
-      result.map(share => share.earned.under(method))
-        == split(order.amount, road.path_to(purchase, contacts, policy), method, policy.half_life)
-    }
+    on_path = road.path_to(purchase, contacts, policy)
+    as_split = split(order.amount, on_path, method, policy.half_life)
+    amounts = earned_under(result, method)
+    amounts == passing.pass_on(as_split, passing.choose_receivers(on_path, policy))
+      and if policy.pass_on.is_empty() { amounts == as_split }
   }
 
   path = road.path_to(Purchase { at: order.at, previous }, contacts, policy)
+  rounded = Holdings(method => split(order.amount, path, method, policy.half_life))
   receivers = passing.choose_receivers(path, policy)
-  first = passing.pass_on(split(order.amount, path, :first, policy.half_life), receivers)
-  last = passing.pass_on(split(order.amount, path, :last, policy.half_life), receivers)
-  fading = passing.pass_on(split(order.amount, path, :fading, policy.half_life), receivers)
-  prove every i in 0..first.size {
-    first[i].units == if i == 0 { order.amount.units } else { 0 }
+  earned = Holdings(method => passing.pass_on(rounded.under(method), receivers))
+  kept = earned.after_returns(order.returns)
+  as_shares(path, receivers, earned, kept)
+}
+
+// Gives each contact on the path its own amounts.
+fn as_shares(path: [Contact], receivers: [Int?], earned: Holdings, kept: Holdings) -> List<Share> {
+  proved require every method: Method {
+    earned.under(method).size == receivers.size and kept.under(method).size == receivers.size
+  }
+
+  claim every method: Method {
+    earned_under(result, method) == earned.under(method)
+      and kept_under(result, method) == kept.under(method)
+  }
+
+  claim every method: Method {
+    result.sum(share => share.earned.under(method).units) == total(earned.under(method))
+      and result.sum(share => share.kept.under(method).units) == total(kept.under(method))
   } by {
-    passing.lone_amount(0, i, split(order.amount, path, :first, policy.half_life), receivers)
+    same_total(result, earned.under(method), share => share.earned.under(method).units)
+    same_total(result, kept.under(method), share => share.kept.under(method).units)
   }
 
-  prove every i in 0..last.size {
-    last[i].units == if i == last_holder { order.amount.units } else { 0 }
-  } by {
-    passing.lone_amount(
-      last.size - 1,
-      i,
-      split(order.amount, path, :last, policy.half_life),
-      receivers,
-    )
-  }
-
-  prove if policy.pass_on.is_empty() {
-    first == split(order.amount, path, :first, policy.half_life)
-      and last == split(order.amount, path, :last, policy.half_life)
-      and fading == split(order.amount, path, :fading, policy.half_life)
-  }
-
-  first_kept = after_returns(first, order.returns)
-  last_kept = after_returns(last, order.returns)
-  fading_kept = after_returns(fading, order.returns)
-  shares = List.filled_by(first.size, index => Share {
+  List.filled_by(receivers.size, index => Share {
     contact: path.get(index),
     passed_to: receivers[index],
-    earned: ByMethod { first: first[index], last: last[index], fading: fading[index] },
-    kept: ByMethod { first: first_kept[index], last: last_kept[index], fading: fading_kept[index] },
+    earned: earned.of_share(index),
+    kept: kept.of_share(index),
   })
-
-  // Each of the six lists is one column of the shares, and has the same total there.
-  proof column_total(shares, first, share => share.earned.under(:first).units)
-  proof column_total(shares, last, share => share.earned.under(:last).units)
-  proof column_total(shares, fading, share => share.earned.under(:fading).units)
-  proof column_total(shares, first_kept, share => share.kept.under(:first).units)
-  proof column_total(shares, last_kept, share => share.kept.under(:last).units)      // The fifth.
-  proof column_total(shares, fading_kept, share => share.kept.under(:fading).units)  // The sixth.
-
-  // So each method's shares balance.
-  prove is_balanced(shares, order, :first)
-  prove is_balanced(shares, order, :last)    // The second.
-  prove is_balanced(shares, order, :fading)  // The third.
-  shares
 }
 
 // Amounts that were dealt out, one to each share, still have the same total.
-proof fn column_total(shares: [Share], amounts: [Money], cents: fn(Share) -> Int) {
+proof fn same_total(shares: [Share], amounts: [Money], cents: fn(Share) -> Int) {
   require shares.size == amounts.size,
     every i in 0..shares.size { cents(shares[i]) == amounts[i].units }
 
   claim shares.sum(cents) == amounts.sum(amount => amount.units)
 
   if shares.size > 0 {
-    column_total(shares[..shares.size - 1], amounts[..amounts.size - 1], cents)
+    same_total(shares[..shares.size - 1], amounts[..amounts.size - 1], cents)
   }
 }
 
@@ -179,99 +164,4 @@ fn split(amount: Amount, path: [Contact], method: Method, half_life: HalfLife) -
   if path.is_empty() { return [amount] }
   Money(amount).split_by_weights(methods.weigh(path, method, half_life))
     else panic("some contact has weight")
-}
-
-// Each return is split by what the shares still hold. Splitting it by the original weights would
-// round the same way each time, and many small returns could then take more than a share was given.
-fn after_returns(earned: [Money], refunds: [Return]) -> List<Money> {
-  proved require every share in earned { share >= 0 }
-  proved require cents_of(refunds) <= earned.sum(share => share.units)
-
-  claim result.size == earned.size
-  claim result.sum(share => share.units) == earned.sum(share => share.units) - cents_of(refunds)
-  claim every i in 0..earned.size { 0 <= result[i] <= earned[i] }
-  claim result == held_after(earned, refunds)
-
-  var held = copy earned
-  for done, refund in refunds {
-    invariant held == held_after(earned, refunds[..done])
-
-    held = take_back(held, refund.amount)
-  }
-
-  held
-}
-
-// What shares hold once these returns have been taken from them in turn. The report takes all of an
-// order's returns at once and the statement takes one at a time, and both are proved to give this.
-pub spec fn held_after(earned: [Money], refunds: [Return]) -> [Money] {
-  latest = refunds.last() else return earned
-  held = held_after(earned, refunds[..refunds.size - 1])
-
-  // A spec needs a value for any input, but the code only gets here with input that passes this.
-  if held.size <= 1 << 48
-      and (every share in held { 0 <= share.units <= Int.max_value() })
-      and latest.amount.units <= held.sum(share => share.units)
-      and take_back(held, latest.amount) returns _ {
-    take_back(held, latest.amount)
-  } else {
-    held
-  }
-}
-
-// Returns what an order's shares hold after one more return, given what they held before it.
-pub fn after_return(held: [ByMethod], refund: Return) -> List<ByMethod> {
-  proved require every method: Method { covers(column(held, method), refund.amount.units) }
-
-  claim result.size == held.size
-  claim every method: Method {
-    covers(column(result, method), total(column(held, method)) - refund.amount.units)
-  }
-
-  claim every method: Method, earned: [Money], earlier: [Return] {
-    if column(held, method) == held_after(earned, earlier) {
-      column(result, method) == held_after(earned, earlier + [refund])
-    }
-  }
-
-  first = take_back(held.map(each => each.first), refund.amount)
-  last = take_back(held.map(each => each.last), refund.amount)
-  fading = take_back(held.map(each => each.fading), refund.amount)
-  left =
-    List.filled_by(held.size, i => ByMethod { first: first[i], last: last[i], fading: fading[i] })
-  prove column(left, :first) == first and column(held, :first) == held.map(each => each.first)
-  prove column(left, :last) == last and column(held, :last) == held.map(each => each.last)
-  prove column(left, :fading) == fading and column(held, :fading) == held.map(each => each.fading)
-  prove total(column(left, :first)) == total(column(held, :first)) - refund.amount.units
-  prove total(column(left, :last)) == total(column(held, :last)) - refund.amount.units
-  prove total(column(left, :fading)) == total(column(held, :fading)) - refund.amount.units
-  left
-}
-
-pub spec fn total(held: [Money]) -> Int { held.sum(share => share.units) }
-
-// Whether shares that hold these amounts can give back this many cents.
-pub spec fn covers(held: [Money], cents: Int) -> Bool {
-  cents <= total(held) and every share in held { share >= 0 }
-}
-
-fn take_back(held: [Money], amount: Amount) -> List<Money> {
-  proved require every share in held { share >= 0 }
-  proved require amount.units <= held.sum(share => share.units)
-
-  claim result.size == held.size
-  claim result.sum(share => share.units) == held.sum(share => share.units) - amount.units
-  claim every i in 0..held.size { 0 <= result[i] <= held[i] }
-
-  // Each share gives up its exact proportion of the amount, give or take less than a cent.
-  spec whole = held.sum(share => share.units)
-  claim every i in 0..held.size {
-    whole == 0
-      or -whole < (held[i].units - result[i].units) * whole - held[i].units * amount.units < whole
-  }
-
-  if amount == 0 { return copy held }
-  taken = Money(amount).split_by_weights(held.map(share => share.units))
-    else panic("no more is returned than is held")
-  List.filled_by(held.size, index => held[index] - taken[index])
 }

@@ -1,3 +1,4 @@
+import ./orders { Return }
 import ./samples { click, day }
 
 fn order_of(amount: Amount) -> Order { Order { id: "A", at: day(30), amount } }
@@ -8,7 +9,7 @@ fn with_returns(amount: Amount, returned: [Amount]) -> Order {
   Order { ..order_of(amount), returns: returned.map(each => Return { at: day(90), amount: each }) }
 }
 
-fn holdings(shares: [Share], method: Method) -> Text {
+fn kept_amounts(shares: [Share], method: Method) -> Text {
   shares.map(share => "{share.kept.under(method)}").join(" ")
 }
 
@@ -69,20 +70,20 @@ test "a return comes out of the original shares, though those contacts have expi
   contacts = [click("a", day(9)), click("b", day(16)), click("c", day(23)), click("late", day(89))]
   shares = share_out(with_returns(70, [7]), none, contacts, Policy {})
   expect earnings(shares, :fading) == "10.00 20.00 40.00"
-  expect holdings(shares, :first) == "63.00 0.00 0.00"
-  expect holdings(shares, :last) == "0.00 0.00 63.00"
-  expect holdings(shares, :fading) == "9.00 18.00 36.00"
+  expect kept_amounts(shares, :first) == "63.00 0.00 0.00"
+  expect kept_amounts(shares, :last) == "0.00 0.00 63.00"
+  expect kept_amounts(shares, :fading) == "9.00 18.00 36.00"
 }
 
 test "an order that's returned a cent at a time leaves every share at zero" {
   contacts = [click("a", day(9)), click("b", day(9)), click("c", day(9))]
   shares = share_out(with_returns(1, List.filled(100, Amount(0.01))), none, contacts, Policy {})
-  expect holdings(shares, :fading) == "0.00 0.00 0.00"
+  expect kept_amounts(shares, :fading) == "0.00 0.00 0.00"
 }
 
 test "a free order can be returned" {
   shares = share_out(with_returns(0, [0]), none, [click("a", day(9))], Policy {})
-  expect holdings(shares, :fading) == "0.00"
+  expect kept_amounts(shares, :fading) == "0.00"
 }
 
 test "one more return takes its amount, and gives no share anything" (

@@ -1,6 +1,6 @@
 // One customer's contacts and orders, in time order.
 import ./contacts { Contact }
-import ./credit { Share }
+import ./credit { Share, earned_under }
 import ./methods { Method }
 import ./orders { Order }
 import ./policy { Policy }
@@ -128,6 +128,14 @@ pub proof fn returns_change_no_earnings(customer: Customer, order: Order, policy
   claim sold.size == shares.size
   claim every i in 0..shares.size {
     sold[i].contact == shares[i].contact and sold[i].earned == shares[i].earned
+  }
+
+  // Each method's amounts are the same, and so each share's are.
+  prove every method: Method { earned_under(sold, method) == earned_under(shares, method) }
+  prove every method: Method {
+    every i in 0..shares.size {
+      sold[i].earned.under(method) == shares[i].earned.under(method)
+    }
   }
 }
 

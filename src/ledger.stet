@@ -3,9 +3,10 @@ part ledger_lemmas
 
 import time { Date }
 import ./calendar { Calendar }
-import ./credit { Share, column, earned_by, held_after, is_for, kept_by }
+import ./credit { Share, earned_by, earned_under, is_for, kept_by, kept_under }
 import ./customer { Customer, returns_change_no_earnings }
 import ./history { History }
+import ./holdings { Holdings, covers, held_after }
 import ./methods { ByMethod, Method }
 import ./orders { Money, Order, Return, cents_of }
 import ./policy { Policy }
@@ -146,11 +147,8 @@ fn Ledger.add_orders(edit self, customer: Customer, policy: Policy, calendar: Ca
     @add_order(order, shares, calendar)
     prove if can_share_out(customer, policy) {
       every channel: Text, method: Method {
-        part_of(
-          channel,
-          shares,
-          held_after(column(shares.map(share => share.earned), method), order.returns),
-        ) == kept_by(channel, customer.shares_of(order, policy), method)
+        part_of(channel, shares, held_after(earned_under(shares, method), order.returns))
+          == kept_by(channel, customer.shares_of(order, policy), method)
       }
     } by {
       same_as_reported(customer, order, policy)
@@ -161,7 +159,6 @@ fn Ledger.add_orders(edit self, customer: Customer, policy: Policy, calendar: Ca
 fn Ledger.add_order(edit self, order: Order, shares: [Share], calendar: Calendar) {
   require order.returned() <= order.amount
 
-  spec earned = shares.map(share => share.earned)
   proved require every method: Method {
     order.amount.units == shares.sum(share => share.earned.under(method).units)
       and every share in shares { share.earned.under(method) >= 0 }
@@ -170,7 +167,7 @@ fn Ledger.add_order(edit self, order: Order, shares: [Share], calendar: Calendar
   claim every channel: Text, method: Method {
     @net(channel, method)
       == (old self).net(channel, method)
-        + part_of(channel, shares, held_after(column(earned, method), order.returns))
+        + part_of(channel, shares, held_after(earned_under(shares, method), order.returns))
   }
 
   claim every start: Date, channel: Text {
@@ -180,33 +177,39 @@ fn Ledger.add_order(edit self, order: Order, shares: [Share], calendar: Calendar
   @periods.get_or_insert(calendar.period_of(:at(order.at)), Period {})
     .add_sale(order.amount, shares)
 
-  var held = shares.map(share => share.earned)
   prove every channel: Text, method: Method {
-    part_of(channel, shares, column(held, method)) == earned_by(channel, shares, method)
+    part_of(channel, shares, earned_under(shares, method)) == earned_by(channel, shares, method)
   } by {
-    part_is_sum(channel, shares, column(held, method), share => share.earned.under(method).units)
+    part_is_sum(
+      channel,
+      shares,
+      earned_under(shares, method),
+      share => share.earned.under(method).units,
+    )
   }
 
+  if order.returns.is_empty() { return }
+
+  // Each return is taken by itself, since each may be in another period.
+  var held = Holdings(method => shares.map(share => share.earned.under(method)))
   for done, refund in order.returns {
-    invariant held.size == shares.size
+    invariant every method: Method { held.under(method).size == shares.size }
     invariant every method: Method {
-      column(held, method) == held_after(column(earned, method), order.returns[..done])
+      held.under(method) == held_after(earned_under(shares, method), order.returns[..done])
     }
 
-    invariant every method: Method {
-      credit.covers(column(held, method), cents_of(order.returns[done..]))
-    }
+    invariant every method: Method { covers(held.under(method), cents_of(order.returns[done..])) }
 
     invariant every channel: Text, method: Method {
       @net(channel, method)
-        == (old self).net(channel, method) + part_of(channel, shares, column(held, method))
+        == (old self).net(channel, method) + part_of(channel, shares, held.under(method))
     }
 
     invariant every start: Date, channel: Text {
       @spend(start, channel) == (old self).spend(start, channel)
     }
 
-    left = credit.after_return(held, refund)
+    left = held.after_returns([refund])
     edit period = @periods.get_or_insert(calendar.period_of(:at(refund.at)), Period {})
     period.add_return(refund.amount, shares, held, left)
     held = left
@@ -235,20 +238,16 @@ fn Period.add_sale(edit self, amount: Money, shares: [Share]) {
 }
 
 // `held` and `left` are what each share had before the return, and after it.
-fn Period.add_return(
-  edit self,
-  amount: Money,
-  shares: [Share],
-  held: [ByMethod],
-  left: [ByMethod],
-) {
-  proved require held.size == shares.size and left.size == shares.size
+fn Period.add_return(edit self, amount: Money, shares: [Share], held: Holdings, left: Holdings) {
+  proved require every method: Method {
+    held.under(method).size == shares.size and left.under(method).size == shares.size
+  }
 
   claim every channel: Text, method: Method {
     @net(channel, method)
       == (old self).net(channel, method)
-        - part_of(channel, shares, column(held, method))
-        + part_of(channel, shares, column(left, method))
+        - part_of(channel, shares, held.under(method))
+        + part_of(channel, shares, left.under(method))
   }
 
   claim every channel: Text { @spend(channel) == (old self).spend(channel) }
@@ -258,14 +257,14 @@ fn Period.add_return(
     invariant every channel: Text, method: Method {
       @net(channel, method)
         == (old self).net(channel, method)
-          - part_of(channel, shares[..index], column(held, method))
-          + part_of(channel, shares[..index], column(left, method))
+          - part_of(channel, shares[..index], held.under(method))
+          + part_of(channel, shares[..index], left.under(method))
     }
 
     invariant every channel: Text { @spend(channel) == (old self).spend(channel) }
 
     edit line = @lines.get_or_insert(share.channel(), Line {})
-    line.returned = line.returned.plus(held[index].minus(left[index]))
+    line.returned = line.returned.plus(held.of_share(index).minus(left.of_share(index)))
   }
 }
 

@@ -8,17 +8,13 @@ proof fn same_as_reported(customer: Customer, order: Order, policy: Policy) {
   spec sold = customer.shares_of(Order { ..order, returns: [] }, policy)
   spec shares = customer.shares_of(order, policy)
   claim every channel: Text, method: Method {
-    part_of(
-      channel,
-      sold,
-      held_after(column(sold.map(share => share.earned), method), order.returns),
-    ) == kept_by(channel, shares, method)
+    part_of(channel, sold, held_after(earned_under(sold, method), order.returns))
+      == kept_by(channel, shares, method)
   } by {
     returns_change_no_earnings(customer, order, policy)
-    prove column(sold.map(share => share.earned), method)
-      == shares.map(share => share.earned.under(method))
-    spec kept = shares.map(share => share.kept.under(method))
-    prove held_after(column(sold.map(share => share.earned), method), order.returns) == kept
+    prove earned_under(sold, method) == earned_under(shares, method)
+    spec kept = kept_under(shares, method)
+    prove held_after(earned_under(sold, method), order.returns) == kept
     same_part(channel, sold, shares, kept)
     part_is_sum(channel, shares, kept, share => share.kept.under(method).units)
   }

@@ -74,6 +74,17 @@ pub fn pass_on(amounts: [Money], receivers: [Int?]) -> List<Money> {
   claim every i in 0..receivers.size { receivers[i] is none or result[i] == 0 }
   claim if every receiver in receivers { receiver is none } { result == amounts }
 
+  // If only one contact has anything, as under first and last contact, its holder gets just that.
+  claim every giver in 0..amounts.size {
+    every holder in 0..result.size {
+      if every i in 0..amounts.size { i == giver or amounts[i] == 0 } {
+        result[holder] == if holder_of(giver, receivers) == holder { amounts[giver] } else { 0 }
+      }
+    }
+  } by {
+    lone_amount(giver, holder, amounts, receivers)
+  }
+
   var held = copy amounts
   for giver, receiver in receivers {
     invariant every i in giver..held.size { held[i] == amounts[i] }
@@ -90,8 +101,8 @@ pub fn pass_on(amounts: [Money], receivers: [Int?]) -> List<Money> {
   held
 }
 
-// If only one contact has anything, as under first and last contact, its holder gets just that.
-pub proof fn lone_amount(giver: Int, holder: Int, amounts: [Money], receivers: [Int?]) {
+// Amounts of zero add nothing to what a holder gathers.
+proof fn lone_amount(giver: Int, holder: Int, amounts: [Money], receivers: [Int?]) {
   require every i in 0..amounts.size { i == giver or amounts[i] == 0 }
 
   claim gathered(holder, amounts, receivers)
