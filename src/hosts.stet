@@ -82,32 +82,24 @@ fn without_login(address: Str) -> Text? {
 fn split_at_dotted_name(text: Str) -> (Str, Str, Str)? {
   if not text.has('.') { return none }
   var start = 0
-  loop {
-    end = end_of_name(text, start)
-    if has_inner_dot(text[start..end]) { return (text[..start], text[start..end], text[end..]) }
-    (_, mark_size) = try text.decode_char(end)
-    start = end + mark_size
-  }
-}
-
-fn end_of_name(text: Str, start: Int) -> Int {
-  var at = start
-  loop {
-    at = text.skip(at, ascii_name_chars)
-    (char, size) = text.decode_char(at) else return at
+  for (at, char) in unicode.char_indices(text) {
+    if is_name_char(char) or (at > start and is_accent(char)) { continue }
 
     // An escape that's still here was encoded twice, and doesn't stand for its character.
-    is_escape = char == '%' and escaped_byte(text[at + 1..]) is not none
-    if not (is_name_char(char) or (at > start and is_accent(char)) or is_escape) { return at }
-    at += size
+    if char == '%' and escaped_byte(text[at + 1..]) is not none { continue }
+
+    if has_inner_dot(text[start..at]) { return (text[..start], text[start..at], text[at..]) }
+    start = at + char.utf8_size()
   }
+
+  if has_inner_dot(text[start..]) { (text[..start], text[start..], "") } else { none }
 }
 
-const ascii_name_chars =
-  ascii_set_where(c => c is 'a'..='z' | 'A'..='Z' | '0'..='9' | '-' | '_' | '.')
-
 fn is_name_char(char: Char) -> Bool {
-  if Int(char) < 128 { return ascii_name_chars.has(u8(Int(char))) }
+  if Int(char) < 128 {
+    return char is 'a'..='z' | 'A'..='Z' | '0'..='9' | '-' | '_' | '.'
+  }
+
   unicode.is_letter(char) or unicode.is_digit(char)
 }
 
