@@ -2,7 +2,6 @@
 import unicode
 import ./contacts { Contact }
 import ./customer { Customer }
-import ./display
 import ./events { BadInput, Doubts, Place }
 import ./orders { Figure, Money, Order, Return, cents_of, total_of }
 import ./spending { Spend }
@@ -17,60 +16,6 @@ pub data History {
 }
 
 pub data ReturnRow { order_id: Text, refund: Return, place: Place }
-
-// Says which rows were left out, and what may have been misread.
-pub fn History.warnings(self) -> List<Text> {
-  var warnings = List<Text>()
-  if @repeated_rows > 0 {
-    rows = @repeated_rows.with_noun("row", "rows")
-    warnings.push("left out {rows} that repeated a contact or an order")
-  }
-
-  if @stray_returns.first() is some(first) {
-    returns = @stray_returns.size.with_noun("return", "returns")
-    worth = display.money(@stray_returns.sum(row => Money(row.refund.amount)))
-    example = "The first is of order {first.order_id}, at {first.place}"
-    warnings.push("left out {returns}, worth {worth}, with no order in the input. {example}")
-  }
-
-  if @doubts.first_where(each => not each.multiline_rows.is_empty()) is some(first) {
-    rows = @doubts.sum(each => each.multiline_rows.size).with_noun("row", "rows")
-    danger = "where a stray quote could hide other rows"
-    place = Place { file: first.file, line: first.multiline_rows[0] }
-    warnings.push("found {rows} with a line break in a cell, {danger}. The first starts at {place}")
-  }
-
-  for each in @doubts {
-    for heading in each.possible_referrers {
-      danger = "so payment pages may earn credit"
-      warnings.push("{each.file} has no referrer column, and \"{heading}\" is ignored, {danger}")
-    }
-
-    for heading in each.possible_currencies {
-      danger = "so different currencies may be added together"
-      warnings.push("{each.file} has no currency column, and \"{heading}\" is ignored, {danger}")
-    }
-  }
-
-  warnings
-}
-
-// Says which spend may be a mistake. All of it is counted.
-pub fn History.spend_warnings(self) -> List<Text> {
-  var warnings = List<Text>()
-  repeats = @spending.size - Set.of(@spending).size
-  if repeats > 0 {
-    rows = repeats.with_noun("spend row", "spend rows")
-    warnings.push("counted {rows} that repeated another's time, channel and amount")
-  }
-
-  paid = Set.of(@spending.map(spend => spend.channel))
-  for channel in @unused(paid.keys().sorted()) {
-    warnings.push("the channel \"{channel}\" has spend, but no contact has it")
-  }
-
-  warnings
-}
 
 // Returns those of the channels that no contact has.
 pub fn History.unused(self, channels: [Text]) -> List<Text> {

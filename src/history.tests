@@ -1,4 +1,5 @@
 import ./samples { day }
+import ./warnings
 
 // Each argument is the rows of one file.
 fn history_of(files: [Str]) -> History {
@@ -89,7 +90,7 @@ test "returns count toward the limit on amounts, and a repeated order doesn't" {
 test "every spend row is kept, and counts toward the limit on amounts" {
   spend = "spend,2026-03-01,,,5,search"
   history = history_of([spend, spend])
-  expect history.spending.size == 2 and history.warnings() == []
+  expect history.spending.size == 2 and warnings.about_events(history) == []
   expect problem_in(["order,{day(5)},bo,B,92233720368547753.07,", spend, spend])
     == "3.csv:2: the amounts are too large to add up"
 }
@@ -101,11 +102,11 @@ test "ids that differ in case are different customers and orders" {
 }
 
 test "the warnings count every row that was left out" {
-  expect history_of([order_a, order_a]).warnings()
+  expect warnings.about_events(history_of([order_a, order_a]))
     == ["left out 1 row that repeated a contact or an order"]
 
   strays = "return,{day(9)},,B,3,\nreturn,{day(8)},,C,4,"
-  expect history_of([order_a, order_a, order_a, strays]).warnings() == [
+  expect warnings.about_events(history_of([order_a, order_a, order_a, strays])) == [
     "left out 2 rows that repeated a contact or an order",
     "left out 2 returns, worth 7.00, with no order in the input. The first is of order C, at 4.csv:3",
   ]
@@ -121,8 +122,8 @@ test "spend is a repeat just when its time, channel and amount are all another's
     """
 
   same = "spend,2026-03-01T01:00:00+01:00,ann,,5.00, A"
-  expect history_of([first, others]).spend_warnings() == []
-  expect history_of([same, first, others, same]).spend_warnings()
+  expect warnings.about_spend(history_of([first, others])) == []
+  expect warnings.about_spend(history_of([same, first, others, same]))
     == ["counted 2 spend rows that repeated another's time, channel and amount"]
 }
 
@@ -130,7 +131,7 @@ test "each channel with spend but no contact is named once, though a contact nee
   names = ["tv", "Radio", "late", "radio", "paypal.com"]
   spend = List.filled_by(names.size, index => "spend,{day(index)},,,0,{names[index]}").join("\n")
   contacts = "click,{day(9)},ann,,,Late\nclick,{day(1)},bo,,,paypal.com\nclick,{day(1)},bo,,,free"
-  expect history_of([order_a, spend, contacts]).spend_warnings() == [
+  expect warnings.about_spend(history_of([order_a, spend, contacts])) == [
     `the channel "radio" has spend, but no contact has it`,
     `the channel "tv" has spend, but no contact has it`,
   ]

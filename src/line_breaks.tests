@@ -3,6 +3,7 @@ import random
 import server/scenarios { CommandResult }
 import ./commands { events_csv, has_row, report_on }
 import ./history { Collector, History }
+import ./warnings
 import ./worlds { make_world, pick }
 
 type Sheet = List<List<Text>>
@@ -54,7 +55,8 @@ test "rows between two stray quotes are never lost in silence" (seed: u64) {
   sheet[last][pick(edit rng, [column, column, other_column])].add("\"")
 
   history = load([sheet]) catch _ { return }
-  expect history.warnings().any(warning => warning.ends_with("starts at 1.csv:{first + 1}"))
+  expect warnings.about_events(history)
+    .any(warning => warning.ends_with("starts at 1.csv:{first + 1}"))
 }
 
 test "a line break in any column that's read is refused, at the start of its row" (seed: u64) {
@@ -89,7 +91,7 @@ test "line breaks in notes and headings change nothing, and get one warning" (se
 
   history = load(sheets)
   expect history.customers == load([sheet]).customers
-  expect history.warnings() == places.first_items(1).map(first => {
+  expect warnings.about_events(history) == places.first_items(1).map(first => {
     rows = if places.size == 1 { "1 row" } else { "{places.size} rows" }
     "found {rows} with a line break in a cell, where a stray quote could hide other rows. The first starts at {first}"
   })
@@ -99,7 +101,8 @@ test "a line break counts even in a row that's otherwise empty" {
   headings: List<Text> = ["time", "type", "note"]
   blank: Text = "\"\n\""
   expect problem_in([headings, ["", blank]]).starts_with("1.csv:2: this row's type has a line")
-  expect load([[[blank], headings, ["", "", blank]]]).warnings()[0].starts_with("found 2 rows")
+  expect warnings.about_events(load([[[blank], headings, ["", "", blank]]]))[0]
+    .starts_with("found 2 rows")
 }
 
 test "a stray quote that swallows an order is refused" with scenarios {

@@ -13,6 +13,7 @@ import ./report
 import ./rules_file { BadRules }
 import ./statement
 import ./summary
+import ./warnings
 
 // Rebuilds the advertising contacts that led to each order, and shares out its revenue.
 data Options {
@@ -83,7 +84,7 @@ fn run_statement(files: [cli.File], wanted: Statement, policy: Policy) -> Text {
   zone = tzdata.load(wanted.zone) else fail NoSuchZone { name: wanted.zone }
   calendar = Calendar { unit: wanted.by, zone }
   history = load_history(files, policy)
-  for warning in history.spend_warnings() { warn(warning) }
+  warn(warnings.about_spend(history))
   figures = ledger.draw_up(history, policy, calendar)
   if wanted.csv {
     statement.render_csv(figures, calendar)
@@ -96,16 +97,15 @@ fn load_history(files: [cli.File], policy: Policy) -> History {
   var collector = Collector()
   for file in files { collector.add_file(file.text(), io.read_text(file.path())) }
   history = collector.finish()
-  for warning in history.warnings() { warn(warning) }
-  for channel in history.unused(policy.named_channels()) {
-    warn("the rules list the channel \"{channel}\", but no contact has it")
-  }
-
+  warn(warnings.about_events(history))
+  warn(warnings.about_rules(history, policy))
   history
 }
 
-fn warn(message: Str) {
-  io.print_error("road: warning: {system.unquoted_line(message)}")
+fn warn(messages: [Text]) {
+  for message in messages {
+    io.print_error("road: warning: {system.unquoted_line(message)}")
+  }
 }
 
 fn report_error(exit_code: u8, message: Str) -> u8 {
