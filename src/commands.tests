@@ -1,14 +1,14 @@
 // Runs the real command on a simulated machine.
 import server/scenarios { CommandResult, run_command }
+import ./inputs { with_header }
 import ./main
-import ./worlds
 
 pub data File { name: Text, text: Text }
 
 pub fn file(name: Str, text: Str) -> File { File { name, text } }
 
 // Puts these rows under the usual header: time,type,customer,channel,referrer,order,amount.
-pub fn events_csv(rows: Str) -> File { file("events.csv", "{worlds.header}\n{rows}") }
+pub fn events_csv(rows: Str) -> File { file("events.csv", with_header(rows)) }
 
 pub fn rules_json(text: Str) -> File { file("rules.json", text) }
 

@@ -2,7 +2,7 @@
 import random
 import server/scenarios { CommandResult }
 import ./commands { clicks_after_search, earnings, file, road, rules_json }
-import ./history { Collector }
+import ./inputs { load }
 import ./rules_file
 import ./worlds { pick }
 
@@ -31,9 +31,7 @@ test "contacts, spend and the rules agree on a channel, however each writes it" 
     2026-03-01,spend,,{respell(edit rng, name)},5
     """
 
-  var collector = Collector()
-  collector.add_file("in.csv", rows)
-  found = collector.finish()
+  found = load([rows])
   expect found.customers["ann"].contacts[0].channel == name
   expect found.spending[0].channel == name
 

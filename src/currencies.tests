@@ -3,8 +3,7 @@ import random
 import unicode
 import server/scenarios { CommandResult }
 import ./commands { file, has_row, report_on }
-import ./events
-import ./history { Collector, History }
+import ./inputs { file_of, load, problem_in }
 import ./worlds { make_world, pick }
 
 // The ways to write one currency. No two currencies share any.
@@ -21,12 +20,6 @@ fn make_rows(edit rng: random.Rng) -> List<Text> {
   rows += ["2026-03-01,spend,,a,,,5", "2026-03-01T00:00:00Z,spend,,b,,,0"]
   rng.shuffle(edit rows)
   rows
-}
-
-fn load(files: [List<Text>]) -> History {
-  var collector = Collector()
-  for index, lines in files { collector.add_file("{index}.csv", lines.join("\n")) }
-  collector.finish()
 }
 
 test "input is refused just when its amounts name two currencies" (seed: u64) {
@@ -46,11 +39,11 @@ test "input is refused just when its amounts name two currencies" (seed: u64) {
 
     files[index].push("{row},{written}")
     if has_amount and is_marked {
-      marks.push(Mark { place: "{index}.csv:{files[index].size}", currency, written })
+      marks.push(Mark { place: "{index + 1}.csv:{files[index].size}", currency, written })
     }
   }
 
-  history = load(files) catch bad {
+  history = load(files.map(lines => lines.join("\n"))) catch bad {
     here = marks.first_where(mark => mark.place == "{bad.place}") else panic("{bad.problem}")
     there = marks.first_where(mark => bad.problem.ends_with(" at {mark.place}"))
       else panic("{bad.problem}")
@@ -60,17 +53,15 @@ test "input is refused just when its amounts name two currencies" (seed: u64) {
   }
 
   expect marks.all(mark => mark.currency == marks[0].currency)
-  expect history.customers == load([[Text(worlds.header)] + rows]).customers
+  expect history.customers == load([file_of(rows)]).customers
 }
 
 test "a row counts even if it's left out of the figures" {
   header: Text = "time,type,customer,order,amount,currency"
   order: Text = "2026-03-01T00:00:00Z,order,ann,A,5"
   other = each(order, "2026-03-02T00:00:00Z,return,,unknown,5")
-  expect load([[header, "{order},EUR", "{other},usd"]]) fails events.BadInput {
-    problem: "this row is in usd, and can't be added to the one in EUR at 0.csv:2",
-    ..,
-  }
+  expect problem_in(["{header}\n{order},EUR\n{other},usd"])
+    == "1.csv:3: this row is in usd, and can't be added to the one in EUR at 1.csv:2"
 }
 
 test "orders in two currencies are refused" with scenarios {

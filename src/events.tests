@@ -1,4 +1,5 @@
 import random
+import ./inputs { problem_in, with_header }
 import ./samples { click, day }
 import ./worlds { make_world, pick }
 
@@ -8,11 +9,6 @@ fn read_all(text: Str) -> List<Event> {
   var found = List<Event>()
   _ = read_each("in.csv", text, (event, _) => found.push(event))
   found
-}
-
-fn problem_in(text: Str) -> Text {
-  _ = read_all(text) catch bad { return "{bad.place}: {bad.problem}" }
-  "no problem"
 }
 
 test "contacts, orders and returns are read" {
@@ -77,7 +73,7 @@ test "a row that can't be understood is refused, with its line" {
     ("2026-03-01T09:30:00Z,\"order", "a quote isn't closed"),
   )
 
-  expect problem_in("{header}{row}\n").starts_with("in.csv:2: {problem}")
+  expect problem_in([with_header("{row}\n")]).starts_with("1.csv:2: {problem}")
 }
 
 test "spend is read, with a time or with a date alone" {
@@ -105,36 +101,36 @@ test "a spend row is refused for what any other row would be" {
     ("2026-03-01,spend,,a,,,-5", "the amount -5 is negative"),
   )
 
-  expect problem_in("{header}{row}\n").starts_with("in.csv:2: {problem}")
+  expect problem_in([with_header("{row}\n")]).starts_with("1.csv:2: {problem}")
 }
 
 test "no other row may have a date alone" {
   kind = each("view", "click", "email", "order", "return")
-  expect problem_in("{header}2026-03-01,{kind},Ann,a,,A,5")
-    .starts_with(`in.csv:2: "2026-03-01" isn't a time with a zone`)
+  expect problem_in([with_header("2026-03-01,{kind},Ann,a,,A,5")])
+    .starts_with(`1.csv:2: "2026-03-01" isn't a time with a zone`)
 }
 
 test "a type that only resembles one of the six is refused, and not guessed at" {
   written =
     each("refund", "returned", "returns", "purchase", "sale", "orders", "impression", "open")
-  expect problem_in("{header}2026-03-01T09:30:00Z,{written},Ann,a,,A,5")
-    == "in.csv:2: the type \"{written}\" isn't view, click, email, order, return or spend"
+  expect problem_in([with_header("2026-03-01T09:30:00Z,{written},Ann,a,,A,5")])
+    == "1.csv:2: the type \"{written}\" isn't view, click, email, order, return or spend"
 }
 
 test "a file with no header is refused" {
-  expect problem_in(
-    each("", "time,customer\n", "type,customer\n", "2026-03-01T09:30:00Z,click,Ann,a\n")
-  ) == "in.csv:1: the first row has to name the columns, including time and type"
+  text = each("", "time,customer\n", "type,customer\n", "2026-03-01T09:30:00Z,click,Ann,a\n")
+  expect problem_in([text])
+    == "1.csv:1: the first row has to name the columns, including time and type"
 }
 
 test "both spellings of referrer in one file are refused, since either may hold a payment page" {
-  expect problem_in("time,type,referrer,referer\n") == "in.csv:1: two columns have the same name"
+  expect problem_in(["time,type,referrer,referer\n"]) == "1.csv:1: two columns have the same name"
 }
 
 test "a column that's read can't be there twice" {
   columns = "{header.trim()},currency"
   for column in columns.split(',') {
-    expect problem_in("{column},{columns}") == "in.csv:1: two columns have the same name"
+    expect problem_in(["{column},{columns}"]) == "1.csv:1: two columns have the same name"
   }
 }
 

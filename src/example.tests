@@ -2,7 +2,7 @@
 import server/scenarios { CommandResult }
 import ./commands { file, road }
 import ./events { BadInput }
-import ./history { Collector }
+import ./inputs { load }
 import ./policy { Policy }
 import ./report
 import ./summary
@@ -53,13 +53,11 @@ fn expect_report_or_refusal(position: u16, new_byte: u8?) {
   index = Int(position) % input.size
   if new_byte is some(byte) { input[index] = byte } else { input.truncate(index) }
   {
-    var collector = Collector()
-    collector.add_file("contacts.csv", contacts.text)
-    collector.add_file("orders.csv", input.utf8_lossy())
-    history = collector.finish()  // Inside the expect, its refusal wouldn't reach the catch.
+    // Inside the expect, its refusal wouldn't reach the catch.
+    history = load([contacts.text, input.utf8_lossy()])
     expect report.render(summary.summarize(history, Policy {}), Policy {}, 5) != ""
   } catch BadInput(bad) {
-    expect bad.place.file == "orders.csv"
+    expect bad.place.file == "2.csv"
   }
 }
 

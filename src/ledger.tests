@@ -1,13 +1,17 @@
 import random
 import ./books { Books, make_books }
+import ./inputs { file_of, load }
 import ./methods { Method }
-import ./model
 import ./rules_file
 import ./summary
 import ./worlds { Sale, Timing, World }
 
 fn ledger_of(shop: Books) -> Ledger {
-  draw_up(model.load([shop.rows()]), rules_file.parse(shop.world.settings.json()), shop.calendar())
+  draw_up(
+    load([file_of(shop.rows())]),
+    rules_file.parse(shop.world.settings.json()),
+    shop.calendar(),
+  )
 }
 
 test "every period's figures match the model" (seed: u64) {
@@ -57,7 +61,7 @@ test "over all the periods, a channel has its credit in the report, and its spen
   shop = make_books(edit rng, each(Timing.all))
   periods = ledger_of(shop).periods.values()
   policy = rules_file.parse(shop.world.settings.json())
-  reported = summary.summarize(model.load([shop.world.rows()]), policy).totals.channels
+  reported = summary.summarize(load([file_of(shop.world.rows())]), policy).totals.channels
   for channel in ["a", "b", "c", "radio", "(no contact)"] {
     var net = ByMethod {}, spend: Money = 0
     for line in periods.filter_map(period => period.lines.get(channel)) {

@@ -2,7 +2,7 @@
 import random
 import server/scenarios { CommandResult }
 import ./commands { events_csv, has_row, report_on }
-import ./history { Collector, History }
+import ./inputs { load, problem_in }
 import ./warnings
 import ./worlds { make_world, pick }
 
@@ -26,17 +26,6 @@ fn make_sheet(edit rng: random.Rng) -> Sheet {
 
 fn written(rows: [List<Text>]) -> Text { rows.map(row => row.join(",") + "\n").join("") }
 
-fn load(sheets: [Sheet]) -> History {
-  var collector = Collector()
-  for index, sheet in sheets { collector.add_file("{index + 1}.csv", written(sheet)) }
-  collector.finish()
-}
-
-fn problem_in(sheet: Sheet) -> Text {
-  _ = load([sheet]) catch bad { return "{bad.place}: {bad.problem}" }
-  "no problem"
-}
-
 // Puts a line break anywhere in a cell, even among the spaces around it.
 fn broken(edit rng: random.Rng, cell: Str) -> Text {
   at = pick(edit rng, [0, cell.size / 2, cell.size])
@@ -54,7 +43,7 @@ test "rows between two stray quotes are never lost in silence" (seed: u64) {
   sheet[first][column].insert(0, "\"")
   sheet[last][pick(edit rng, [column, column, other_column])].add("\"")
 
-  history = load([sheet]) catch _ { return }
+  history = load([written(sheet)]) catch _ { return }
   expect warnings.about_events(history)
     .any(warning => warning.ends_with("starts at 1.csv:{first + 1}"))
 }
@@ -68,7 +57,8 @@ test "a line break in any column that's read is refused, at the start of its row
     row = rng.between(1, sheet.size - 1)
     var damaged = copy sheet
     damaged[row][column] = broken(edit rng, sheet[row][column])
-    expect problem_in(damaged).starts_with("1.csv:{row + 1}: this row's {heading} has a line break")
+    expect problem_in([written(damaged)])
+      .starts_with("1.csv:{row + 1}: this row's {heading} has a line break")
   }
 }
 
@@ -89,8 +79,8 @@ test "line breaks in notes and headings change nothing, and get one warning" (se
     }
   }
 
-  history = load(sheets)
-  expect history.customers == load([sheet]).customers
+  history = load(sheets.map(rows => written(rows)))
+  expect history.customers == load([written(sheet)]).customers
   expect warnings.about_events(history) == places.first_items(1).map(first => {
     rows = if places.size == 1 { "1 row" } else { "{places.size} rows" }
     "found {rows} with a line break in a cell, where a stray quote could hide other rows. The first starts at {first}"
@@ -100,9 +90,10 @@ test "line breaks in notes and headings change nothing, and get one warning" (se
 test "a line break counts even in a row that's otherwise empty" {
   headings: List<Text> = ["time", "type", "note"]
   blank: Text = "\"\n\""
-  expect problem_in([headings, ["", blank]]).starts_with("1.csv:2: this row's type has a line")
-  expect warnings.about_events(load([[[blank], headings, ["", "", blank]]]))[0]
-    .starts_with("found 2 rows")
+  expect problem_in([written([headings, ["", blank]])])
+    .starts_with("1.csv:2: this row's type has a line")
+  history = load([written([[blank], headings, ["", "", blank]])])
+  expect warnings.about_events(history)[0].starts_with("found 2 rows")
 }
 
 test "a stray quote that swallows an order is refused" with scenarios {

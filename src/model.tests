@@ -1,6 +1,6 @@
 // Compares the program with a slow model that shares none of its code.
 import random
-import ./history { Collector, History }
+import ./inputs { file_of, load }
 import ./methods { Method }
 import ./report
 import ./rules_file
@@ -138,17 +138,7 @@ pub fn credit(world: World, sales: [Sale], method: Method) -> Map<Text, (Int, In
 
 pub fn net(sale: Sale) -> Int { sale.cents - sale.refunds.sum(refund => refund.cents) }
 
-// Gives the program each list of rows as a file.
-pub fn load(files: [[Text]]) -> History {
-  var collector = Collector()
-  for rows in files {
-    collector.add_file("in.csv", "{worlds.header}\n{rows.join("\n")}")
-  }
-
-  collector.finish()
-}
-
-pub fn run_report(files: [[Text]], settings: Settings, path_count: Size) -> Text {
+pub fn run_report(files: [Text], settings: Settings, path_count: Size) -> Text {
   policy = rules_file.parse(settings.json())
   report.render(summary.summarize(load(files), policy), policy, path_count)
 }
@@ -156,7 +146,8 @@ pub fn run_report(files: [[Text]], settings: Settings, path_count: Size) -> Text
 test "every channel's credit matches the model" (seed: u64) {
   var rng = random.new(seed)
   world = make_world(edit rng, each(Timing.all))
-  totals = summary.summarize(load([world.rows()]), rules_file.parse(world.settings.json())).totals
+  totals =
+    summary.summarize(load([file_of(world.rows())]), rules_file.parse(world.settings.json())).totals
   for method in Method.all {
     found = totals.channels.map(
       (name, credit) => (name, (credit.earned.under(method).units, credit.kept.under(method).units))
@@ -171,8 +162,8 @@ test "the order of the rows and files doesn't change the report" (seed: u64) {
   var rng = random.new(seed)
   world = make_world(edit rng, each(Timing.all))
   var rows = world.rows()
-  before = run_report([rows], world.settings, 9)
+  before = run_report([file_of(rows)], world.settings, 9)
   rng.shuffle(edit rows)
   cut = rng.below(rows.size + 1)
-  expect run_report([rows[..cut], rows[cut..]], world.settings, 9) == before
+  expect run_report([file_of(rows[..cut]), file_of(rows[cut..])], world.settings, 9) == before
 }

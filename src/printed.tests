@@ -3,6 +3,7 @@
 import random
 import ./books { Books, make_books }
 import ./explain
+import ./inputs { file_of, load }
 import ./ledger
 import ./methods { Method }
 import ./model { credit, net, parts_of, path_to }
@@ -191,7 +192,7 @@ test "the report is the model's" (seed: u64) {
     + taken_back_lines(world)
     + dispute_lines(world, path_count)
 
-  expect unpadded(model.run_report([world.rows()], world.settings, path_count)) == expected
+  expect unpadded(model.run_report([file_of(world.rows())], world.settings, path_count)) == expected
 }
 
 fn label(touch: Touch?) -> Text {
@@ -253,7 +254,7 @@ test "each order's explanation is the model's, with its rows in any order" (seed
   world = make_world(edit rng, each(Timing.all))
   var rows = world.rows()
   rng.shuffle(edit rows)
-  history = model.load([rows])
+  history = load([file_of(rows)])
   policy = rules_file.parse(world.settings.json())
   for sale in world.sales {
     expect unpadded(explain.render(history, "{sale.id}", policy))
@@ -329,7 +330,8 @@ test "the statement is the model's, with its rows in any order" (seed: u64) {
   var rows = shop.rows()
   rng.shuffle(edit rows)
   calendar = shop.calendar()
-  found = ledger.draw_up(model.load([rows]), rules_file.parse(shop.world.settings.json()), calendar)
+  found =
+    ledger.draw_up(load([file_of(rows)]), rules_file.parse(shop.world.settings.json()), calendar)
   expect unpadded(statement.render(found, calendar)) == statement_lines(shop)
   expect statement.render_csv(found, calendar).lines()[1..].join("\n") == csv_lines(shop).join("\n")
 }

@@ -1,7 +1,7 @@
 // Whether a contact earns depends on the site that it came from, and not on how an export writes
 // it.
 import random
-import ./history { Collector }
+import ./inputs { load }
 import ./policy { Policy }
 import ./summary
 import ./worlds { pick }
@@ -49,9 +49,7 @@ fn earns(channel: Str, referrer: Str) -> Bool {
     2026-03-03T00:00:00Z,order,ann,,,A,9.00
     """
 
-  var collector = Collector()
-  collector.add_file("in.csv", rows)
-  not summary.summarize(collector.finish(), Policy {}).totals.channels.has("(no contact)")
+  not summary.summarize(load([rows]), Policy {}).totals.channels.has("(no contact)")
 }
 
 test "a payment site never earns, however it's written" (seed: u64) {

@@ -1,22 +1,18 @@
-import ./history { Collector }
+import ./inputs { load, with_header }
 import ./methods { ByMethod }
 import ./samples { day }
 
-fn summary_of(rows: Str) -> Summary {
-  var collector = Collector()
-  collector.add_file("in.csv", "type,time,customer,channel,order,amount\n{rows}")
-  summarize(collector.finish(), Policy {})
-}
+fn summary_of(rows: Str) -> Summary { summarize(load([with_header(rows)]), Policy {}) }
 
 const two_buyers = """
-  click,{day(0)},ann,search,,
-  click,{day(7)},ann,email,,
-  order,{day(8)},ann,,A,30
-  return,{day(9)},,,A,3
-  click,{day(0)},bo,search,,
-  click,{day(1)},bo,search,,
-  order,{day(2)},bo,,B,5
-  order,{day(3)},bo,,C,1
+  {day(0)},click,ann,search,,,
+  {day(7)},click,ann,email,,,
+  {day(8)},order,ann,,,A,30
+  {day(9)},return,,,,A,3
+  {day(0)},click,bo,search,,,
+  {day(1)},click,bo,search,,,
+  {day(2)},order,bo,,,B,5
+  {day(3)},order,bo,,,C,1
   """
 
 test "each channel gets its shares of every order" {
@@ -35,13 +31,13 @@ test "a channel claims all of each order that it touched, once" {
 
 test "every contact is counted once, even if two orders share it" {
   rows = """
-    click,{day(0)},ann,expired,,
-    click,{day(39)},ann,counts,,
-    click,{day(40)},ann,paypal.com,,
-    order,{day(40)},ann,,A,1
-    order,{day(40)},ann,,B,1
-    click,{day(41)},ann,late,,
-    click,{day(1)},bo,never bought,,
+    {day(0)},click,ann,expired,,,
+    {day(39)},click,ann,counts,,,
+    {day(40)},click,ann,paypal.com,,,
+    {day(40)},order,ann,,,A,1
+    {day(40)},order,ann,,,B,1
+    {day(41)},click,ann,late,,,
+    {day(1)},click,bo,never bought,,,
     """
 
   expect summary_of(rows).verdicts == Map.of_pairs<Verdict, Int>([
@@ -53,7 +49,7 @@ test "every contact is counted once, even if two orders share it" {
 }
 
 test "a contact at the instant of its order is counted as on the path" {
-  summary = summary_of("click,{day(1)},ann,search,,\norder,{day(1)},ann,,A,5")
+  summary = summary_of("{day(1)},click,ann,search,,,\n{day(1)},order,ann,,,A,5")
   expect summary.totals.channels["search"].kept == ByMethod { first: 5, last: 5, fading: 5 }
   expect summary.verdicts == Map.of_pairs<Verdict, Int>([(:counts, 1)])
 }
