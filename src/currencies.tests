@@ -1,6 +1,5 @@
 // Amounts that are marked with different currencies are never added together.
 import random
-import unicode
 import server/scenarios { CommandResult }
 import ./commands { file, has_row, report_on }
 import ./inputs { file_of, load, problem_in }

@@ -10,9 +10,13 @@ import ./spending { Spend, When }
 // A currency is as its row writes it, and is empty if the row names none.
 pub type Event =
   | contacted(customer: Text, contact: Contact)
-  | ordered(customer: Text, order: Order, currency: Text)
-  | returned(order_id: Text, refund: Return, currency: Text)
-  | spent(spend: Spend, currency: Text)
+  | transacted(transaction: Transaction, currency: Text)
+
+// An event that has an amount.
+pub type Transaction =
+  | ordered(customer: Text, order: Order)
+  | returned(order_id: Text, refund: Return)
+  | spent(spend: Spend)
 
 // A line of an input file.
 pub data Place { file: Text, line: Int }
@@ -139,19 +143,21 @@ fn parse_row(row: Row) -> Event {
 
   written_type = required(row, :kind)
   name = written_type.lower_ascii()
-  if name == "spend" { return :spent(parse_spend(row), cell(row, :currency)) }
+  if name == "spend" {
+    return :transacted(:spent(parse_spend(row)), cell(row, :currency))
+  }
 
   at = parse_time(required(row, :at))
   match name {
     "order" => {
       order = Order { id: required(row, :order), at, amount: parse_amount(required(row, :amount)) }
 
-      :ordered(required(row, :customer), order, cell(row, :currency))
+      :transacted(:ordered(required(row, :customer), order), cell(row, :currency))
     }
     "return" => {
       order_id = required(row, :order)
       refund = Return { at, amount: parse_amount(required(row, :amount)) }
-      :returned(order_id, refund, cell(row, :currency))
+      :transacted(:returned(order_id, refund), cell(row, :currency))
     }
     else => {
       kind = Kind.from_name(name) else fail BadRow {

@@ -23,8 +23,8 @@ test "contacts, orders and returns are read" {
       ..click("paid search", day(1)),
       referrer: hosts.Host { name: "google.com" },
     }),
-    :ordered("Ann", Order { id: "A-1", at: day(2), amount: 19.90 }, ""),
-    :returned("A-1", Return { at: day(3), amount: 5 }, ""),
+    :transacted(:ordered("Ann", Order { id: "A-1", at: day(2), amount: 19.90 }), ""),
+    :transacted(:returned("A-1", Return { at: day(3), amount: 5 }), ""),
   ]
 }
 
@@ -83,8 +83,8 @@ test "spend is read, with a time or with a date alone" {
     """
 
   expect read_all(text) == [
-    :spent(Spend { when: :at(day(1)), channel: "paid search", amount: 19.90 }, ""),
-    :spent(Spend { when: :on(time.date(day(2))), channel: "radio", amount: 0 }, ""),
+    :transacted(:spent(Spend { when: :at(day(1)), channel: "paid search", amount: 19.90 }), ""),
+    :transacted(:spent(Spend { when: :on(time.date(day(2))), channel: "radio", amount: 0 }), ""),
   ]
 }
 

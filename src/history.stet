@@ -1,8 +1,8 @@
 // Gathers the events from all the files by customer, and matches each return to its order.
-import unicode
 import ./contacts { Contact }
+import ./currencies { OneCurrency }
 import ./customer { Customer }
-import ./events { BadInput, Doubts, Place }
+import ./events { BadInput, Doubts, Place, Transaction }
 import ./orders { Figure, Money, Order, Return, cents_of, total_of }
 import ./spending { Spend }
 
@@ -29,7 +29,6 @@ pub fn History.unused(self, channels: [Text]) -> List<Text> {
 }
 
 data OrderRow { customer: Text, order: Order, place: Place, returned: Money = 0 }
-data CurrencyRow { currency: Text, place: Place }
 
 // The events that have been read so far. Returns wait until the end, since their orders may be in a
 // later file.
@@ -40,7 +39,7 @@ pub type Collector {
   spending: List<Spend> = [],
   repeated_orders: Int = 0,
   doubts: List<Doubts> = [],
-  first_currency: CurrencyRow? = none,
+  currency: OneCurrency = OneCurrency(),
   all_amounts: Money = 0,  // While this fits, so does each channel's total.
 }
   claim every id, row in @orders {
@@ -52,44 +51,30 @@ pub fn Collector.new() -> Collector { Collector {} }
 pub fn Collector.add_file(edit self, file: Str, text: Str) {
   doubts = events.read_each(file, text, (event, line) => match take event {
     :contacted(customer, contact) => @contacts.get_or_insert(customer, []).push(contact)
-    :ordered(customer, order, currency) => {
-      place = Place { file, line }
-      @check_currency(currency, place)
-      @add_order(OrderRow { customer, order, place })
-    }
-    :returned(order_id, refund, currency) => {
-      place = Place { file, line }
-      @check_currency(currency, place)
-      @add_return(ReturnRow { order_id, refund, place })
-    }
-    :spent(spend, currency) => {
-      place = Place { file, line }
-      @check_currency(currency, place)
-      @count_amount(spend.amount, place)
-      @spending.push(spend)
-    }
+    :transacted(transaction, currency) =>
+      @add_transaction(transaction, currency, Place { file, line })
   })
 
   @doubts.push(doubts)
 }
 
-fn Collector.check_currency(edit self, currency: Str, place: Place) {
-  // Whatever is let through names no currency or the first one, which never changes.
-  claim if succeeds and not currency.is_empty() {
-    @first_currency is some(kept) and unicode.name_key(kept.currency) == unicode.name_key(currency)
-  }
-
-  claim if old @first_currency is not none { @first_currency == old @first_currency }
-
-  if currency.is_empty() { return }
-  first = @first_currency else {
-    @first_currency = CurrencyRow { currency, place }
-    return
-  }
-
-  if unicode.name_key(currency) != unicode.name_key(first.currency) {
-    other = "the one in {first.currency} at {first.place}"
-    fail BadInput { place, problem: "this row is in {currency}, and can't be added to {other}" }
+fn Collector.add_transaction(
+  edit self,
+  take transaction: Transaction,
+  currency: Str,
+  take place: Place,
+) {
+  @currency.check(currency, place)
+  match take transaction {
+    :ordered(customer, order) => @add_order(OrderRow { customer, order, place })
+    :returned(order_id, refund) => {
+      @count_amount(refund.amount, place)
+      @returns.push(ReturnRow { order_id, refund, place })
+    }
+    :spent(spend) => {
+      @count_amount(spend.amount, place)
+      @spending.push(spend)
+    }
   }
 }
 
@@ -120,11 +105,6 @@ fn Collector.add_order(edit self, take row: OrderRow) {
 
   @count_amount(row.order.amount, row.place)
   @orders[row.order.id] = row
-}
-
-fn Collector.add_return(edit self, take row: ReturnRow) {
-  @count_amount(row.refund.amount, row.place)
-  @returns.push(row)
 }
 
 fn Collector.count_amount(edit self, amount: Money, place: Place) {
