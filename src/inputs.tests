@@ -20,3 +20,6 @@ pub fn problem_in(files: [Text]) -> Text {
 pub fn with_header(rows: Str) -> Text { "{worlds.header}\n{rows}" }
 
 pub fn file_of(rows: [Text]) -> Text { with_header(rows.join("\n")) }
+
+// Each text is the rows of one file.
+pub fn with_headers(texts: [Str]) -> List<Text> { texts.map(rows => with_header(rows)) }

@@ -1,9 +1,10 @@
 // Words every warning. None of them changes a figure or the exit code.
 import ./display
 import ./events { Doubts, Place }
-import ./history { History, ReturnRow }
+import ./history { History }
 import ./orders { Money }
 import ./policy { Policy }
+import ./return_matching { ReturnRow }
 import ./spending { Spend }
 
 // Says which rows were left out, and what may have been misread.
