@@ -1,6 +1,7 @@
 // Reads CSV as the command does, but from text.
+import ./collector { Collector }
 import ./events { BadInput }
-import ./history { Collector, History }
+import ./history { History }
 import ./worlds
 
 // Each text is a whole file. They're named 1.csv, 2.csv and so on.

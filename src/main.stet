@@ -4,9 +4,10 @@ import io
 import system
 import tzdata
 import ./calendar { Calendar, Unit }
+import ./collector { Collector }
 import ./events { BadInput }
 import ./explain { NoSuchOrder }
-import ./history { Collector, History }
+import ./history { History }
 import ./ledger
 import ./policy { Policy }
 import ./report

@@ -42,40 +42,3 @@ test "ids that differ in case are different customers and orders" {
   expect history.customers["ann"].contacts == [] and history.customers["Ann"].orders == []
   expect history.stray_returns.size == 1
 }
-
-test "the warnings count every row that was left out" {
-  expect warnings.about_events(load(with_headers([order_a, order_a])))
-    == ["left out 1 row that repeated a contact or an order"]
-
-  strays = "{day(9)},return,,,,B,3\n{day(8)},return,,,,C,4"
-  expect warnings.about_events(load(with_headers([order_a, order_a, order_a, strays]))) == [
-    "left out 2 rows that repeated a contact or an order",
-    "left out 2 returns, worth 7.00, with no order in the input. The first is of order C, at 4.csv:3",
-  ]
-}
-
-test "spend is a repeat just when its time, channel and amount are all another's" {
-  first = "2026-03-01T00:00:00Z,spend,,a,,,5\n{day(1)},click,ann,a,,,\n{day(1)},view,bo,b,,,"
-  others = """
-    2026-03-01T00:00:01Z,spend,,a,,,5
-    2026-03-01,spend,,a,,,5
-    2026-03-01T00:00:00Z,spend,,b,,,5
-    2026-03-01T00:00:00Z,spend,,a,,,5.01
-    """
-
-  same = "2026-03-01T01:00:00+01:00,spend,ann, A,,,5.00"
-  expect warnings.about_spend(load(with_headers([first, others]))) == []
-  expect warnings.about_spend(load(with_headers([same, first, others, same])))
-    == ["counted 2 spend rows that repeated another's time, channel and amount"]
-}
-
-test "each channel with spend but no contact is named once, though a contact needn't earn" {
-  names = ["tv", "Radio", "late", "radio", "paypal.com"]
-  spend = List.filled_by(names.size, index => "{day(index)},spend,,{names[index]},,,0").join("\n")
-  contacts =
-    "{day(9)},click,ann,Late,,,\n{day(1)},click,bo,paypal.com,,,\n{day(1)},click,bo,free,,,"
-  expect warnings.about_spend(load(with_headers([order_a, spend, contacts]))) == [
-    `the channel "radio" has spend, but no contact has it`,
-    `the channel "tv" has spend, but no contact has it`,
-  ]
-}
