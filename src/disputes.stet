@@ -10,7 +10,7 @@ pub type Route = List<Text>
 // The orders that took one route.
 pub data Traffic { totals: Totals, disputed: Money, largest_id: Text, largest_net: Money }
 
-pub data Dispute { route: Route, disputed: Money, traffic: Traffic }
+pub data Dispute { route: Route, traffic: Traffic }
 
 pub type Routes { traffic: Map<Route, Traffic> = Map() }
 
@@ -63,6 +63,5 @@ pub fn Routes.most_disputed(self, count: Size) -> List<Dispute> {
   }
 
   ranking.sort_by(((amount, route)) => (-amount, route[..]))
-  ranking.first_items(count)
-    .map(((amount, route)) => Dispute { route, disputed: amount, traffic: @traffic[route] })
+  ranking.first_items(count).map(((_, route)) => Dispute { route, traffic: @traffic[route] })
 }

@@ -12,7 +12,7 @@ fn Routes.sell(edit self, id: Str, amount: Amount, path: Str, returned: Amount =
 
 fn Routes.ranking(self, count: Size = 9) -> List<Text> {
   @most_disputed(count)
-    .map(each => "{each.route.join(">")} {each.disputed} {each.traffic.largest_id}")
+    .map(each => "{each.route.join(">")} {each.traffic.disputed} {each.traffic.largest_id}")
 }
 
 test "routes are ranked by the money in dispute, and not by their revenue" {

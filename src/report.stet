@@ -84,6 +84,7 @@ fn taken_back(totals: Totals) -> Text {
 
 fn disputed_path(rank: Int, dispute: Dispute) -> Text {
   totals = dispute.traffic.totals
+  disputed = dispute.traffic.disputed
   largest = dispute.traffic.largest_id
   source = if totals.order_count == 1 {
     "order {largest}"
@@ -97,7 +98,7 @@ fn disputed_path(rank: Int, dispute: Dispute) -> Text {
   }
 
   heading = "{rank}. {route_text(dispute.route)}"
-  size = "{money(dispute.disputed)} in dispute, out of {money(totals.net())} from {source}"
+  size = "{money(disputed)} in dispute, out of {money(totals.net())} from {source}"
   lines = unicode.format_table(rows, [:left, :right, :right, :right])
   "{printf.replace_control_chars(heading)}\n{printf.replace_control_chars(size)}\n{lines}"
 }
