@@ -8,7 +8,12 @@ pub fn money(amount: Money) -> Text { amount.text().with_commas() }
 pub fn large_money(cents: i128) -> Text {
   require cents >= 0
 
-  "{cents / 100}.{Int(cents % 100).zero_pad(2)}".with_commas()
+  two_decimals(cents).with_commas()
+}
+
+pub fn two_decimals(hundredths: i128) -> Text {
+  (sign, size) = if hundredths < 0 { ("-", -hundredths) } else { ("", hundredths) }
+  "{sign}{size / 100}.{Int(size % 100).zero_pad(2)}"
 }
 
 pub fn method_titles() -> List<Text> { Method.all.map(method => Text(method.title)) }
@@ -32,4 +37,5 @@ pub fn span(length: Duration) -> Text {
 }
 
 expect large_money(123_456_789_012_345_678_901_205) == "1,234,567,890,123,456,789,012.05"
+expect [two_decimals(-5), two_decimals(0), two_decimals(123_450)] == ["-0.05", "0.00", "1234.50"]
 expect [span(0s), span(36h), span(90.5s)] == ["0s", "1d12h", "1m30.5s"]

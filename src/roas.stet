@@ -1,12 +1,11 @@
 // The return on ad spend, which is net revenue divided by spend.
+import ./display
 import ./orders { Money }
 
 // Returns it with two decimals and no thousands separators, or none if nothing was spent.
 pub fn text(net: Money, spend: Money) -> Text? {
   if spend == 0 { return none }
-  rounded = hundredths(net, spend)
-  size = if rounded < 0 { -rounded } else { rounded }
-  "{if rounded < 0 { "-" } else { "" }}{size / 100}.{Int(size % 100).zero_pad(2)}"
+  display.two_decimals(hundredths(net, spend))
 }
 
 // Halves go away from zero. A large net over a few cents of spend doesn't fit in an Int.
