@@ -73,7 +73,7 @@ These are the ones that neither SPEC.md nor README.md gives.
 - A return is a repeat if its order, time and amount are all another's, even if that order isn't in the
   input.
 - Three equal spend rows are two repeats.
-- One instant is the same time at any offset, but a date alone is never the same time as an instant.
+- One instant is the same time at any offset, for every kind of row.
 
 ### Ties
 - A contact at the very instant of the order counts, and so does one exactly at its time limit.
