@@ -124,9 +124,6 @@ fn as_shares(path: [Contact], receivers: [Int?], earned: Holdings, kept: Holding
   claim every method: Method {
     result.sum(share => share.earned.under(method).units) == total(earned.under(method))
       and result.sum(share => share.kept.under(method).units) == total(kept.under(method))
-  } by {
-    same_total(result, earned.under(method), share => share.earned.under(method).units)
-    same_total(result, kept.under(method), share => share.kept.under(method).units)
   }
 
   List.filled_by(receivers.size, index => Share {
@@ -135,18 +132,6 @@ fn as_shares(path: [Contact], receivers: [Int?], earned: Holdings, kept: Holding
     earned: earned.of_share(index),
     kept: kept.of_share(index),
   })
-}
-
-// Amounts that were dealt out, one to each share, still have the same total.
-proof fn same_total(shares: [Share], amounts: [Money], cents: fn(Share) -> Int) {
-  require shares.size == amounts.size,
-    every i in 0..shares.size { cents(shares[i]) == amounts[i].units }
-
-  claim shares.sum(cents) == amounts.sum(amount => amount.units)
-
-  if shares.size > 0 {
-    same_total(shares[..shares.size - 1], amounts[..amounts.size - 1], cents)
-  }
 }
 
 fn split(amount: Amount, path: [Contact], method: Method, half_life: HalfLife) -> List<Money> {
